@@ -1,7 +1,9 @@
 // Who is calling, and which rows they may reach.
+import json { Json }
 import server/auth
-import server/http
+import server/http { SignedIn }
 import server/members_sql
+import server/verbs { NoDatabase }
 import ./database
 
 // ## Callers
@@ -12,6 +14,29 @@ pub table Role | rank: Int {
   auditor      | 0
   operator     | 10
   admin        | 20
+}
+
+pub Role is Json
+
+// Anyone who has an account, since every role may read what an auditor may.
+pub check Auditor { pub readonly caller: SignedIn<Text> }
+
+pub Auditor is verbs.Caller<Text> {
+  checks = ["auditor"]
+  role = Role.auditor.rank
+  fn admit(take by: SignedIn<Text>, _given: (), edit _tx: NoDatabase) -> Auditor {
+    Auditor { caller: by }
+  }
+}
+
+pub check Admin { pub readonly caller: SignedIn<Text> }
+
+pub Admin is verbs.Caller<Text> {
+  checks = ["auditor", "operator", "admin"]
+  role = Role.admin.rank
+  fn admit(take by: SignedIn<Text>, _given: (), edit _tx: NoDatabase) -> Admin {
+    Admin { caller: by }
+  }
 }
 
 pub fn sign_in(request: http.SignInRequest) -> auth.SignIn<Text> {

@@ -1,5 +1,6 @@
-import server/scenarios
-import ./lab { try_login, password_of, with_server }
+import tasks
+import server/scenarios { as_user }
+import ./lab { add_person, signed_in, try_login, password_of, with_server }
 
 with scenarios
 
@@ -8,5 +9,58 @@ test "the first admin logs in with the right password alone" {
     expect not try_login("root", password_of("root")).text_at("token").is_empty()
     expect try_login("root", "a wrong password").status() == 401
     expect try_login("nobody", password_of("root")).status() == 401
+  })
+}
+
+test "logging out or changing the password ends a session" {
+  with_server(() => {
+    (first, second) = (signed_in("root"), signed_in("root"))
+    expect first.post("/logout", "").status() == 204
+    expect first.get("/accounts").status() == 401
+
+    guess = `{"old_password":"a wrong password","new_password":"a newer password"}`
+    expect second.post("/password", guess).status() == 403
+    changed = second.post("/password", guess.replace("a wrong password", password_of("root")))
+    expect second.get("/accounts").status() == 401
+    expect as_user("root").with_login(changed).get("/accounts").status() == 200
+    expect try_login("root", "a newer password").status() == 200
+  })
+}
+
+test "only an admin manages accounts, and never their own" {
+  with_server(() => {
+    root = signed_in("root")
+    (id, olga) = add_person(root, "olga", "operator")
+    root_id = olga.get("/accounts").text_at("0.id")
+    expect olga.get("/accounts").text_at("1.role") == "operator"
+    expect olga.post("/accounts/{root_id}/disable", "").status() == 403
+    expect root.post("/accounts/{root_id}/disable", "").status() == 403
+    expect root.put("/accounts/{root_id}/role", `{"role":"auditor"}`).status() == 403
+    expect root.post("/accounts/nobody/disable", "").status() == 404
+
+    twin = `{"name":"olga","password":"another password","role":"admin"}`
+    expect root.post("/accounts", twin).status() == 409
+
+    expect root.put("/accounts/{id}/role", `{"role":"admin"}`).status() == 204
+    expect olga.post("/accounts/{root_id}/disable", "").status() == 204
+    expect root.get("/accounts").status() == 401
+    expect try_login("root", password_of("root")).status() == 403
+    expect olga.post("/accounts/{root_id}/enable", "").status() == 204
+    expect signed_in("root").get("/accounts").status() == 200
+  })
+}
+
+test "when two admins shut each other out at once, one is left" {
+  with_server(() => {
+    root = signed_in("root")
+    (ada_id, ada) = add_person(root, "ada", "admin")
+    root_id = root.get("/accounts").text_at("0.id")
+    calls = [(root, ada_id), (ada, root_id)]
+    statuses = simulate(only: [], () => {
+      tasks.map_index(2, i => calls[i].0.post("/accounts/{calls[i].1}/disable", "").status())
+    })
+
+    expect statuses.count(status => status == 204) == 1
+    expect [root, ada].count(admin => admin.get("/accounts").status() == 200) == 1
   })
 }

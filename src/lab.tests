@@ -20,3 +20,9 @@ pub fn try_login(name: Str, password: Str) -> Reply {
 pub fn signed_in(name: Str) -> TestClient {
   as_user(name).with_login(try_login(name, password_of(name)))
 }
+
+// Adds an account, and returns its id and a client that's signed in to it.
+pub fn add_person(admin: TestClient, name: Str, role: Str) -> (Text, TestClient) {
+  body = json.object().put("name", name).put("password", password_of(name)).put("role", role)
+  (admin.post("/accounts", body.finish()).text_at("id"), signed_in(name))
+}
