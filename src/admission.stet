@@ -1,0 +1,139 @@
+// The decision function, which says whether a device may be used on a port, and why.
+must not panic
+
+import json { Json }
+import sql { Row }
+
+pub type Trust = untrusted | limited | trusted
+pub Trust is Json
+pub Trust is Row
+
+// Classes and ports have one spelling each, so that two names can't look alike and differ.
+const name_letters = ascii_set("abcdefghijklmnopqrstuvwxyz0123456789_-.:")
+
+pub type Name = Text
+  where 1 <= it.size <= 64 and it.skip(0, name_letters) == it.size,
+    "must be 1 to 64 of a-z, 0-9, _, -, . and :"
+
+pub type Serial = Text where 1 <= it.char_count() <= 255
+
+// Two devices are the same only if all four fields are. So a drive that comes back as a keyboard
+// is another device.
+pub data Device is Json, Row { class: Name, vendor: u32, model: u32, serial: Serial }
+
+// Two workstations' ports are different ports, even if they have the same name.
+pub data Port is Json { workstation_id: Int, name: Name }
+pub Port is Row { name as "port" }
+
+// An entry on the allowlist of one trust level.
+pub data Rule is Row { id: Int, trust: Trust, class: Name }
+
+pub type Verdict = approved | denied
+pub Verdict is Json
+pub Verdict is Row
+
+// An operator's approval or denial of one device on one port.
+pub data Ruling is Row { id: Int, port: Port, device: Device, verdict: Verdict }
+
+// Only the first two admit the device.
+pub type Decision =
+  | allowlisted(rule_id: Int)
+  | approved(ruling_id: Int)
+  | denied(ruling_id: Int)
+  | waiting
+
+// What an agent is told. It enables the device only if that's `admitted`.
+pub type Status = admitted | denied | waiting
+pub Status is Json
+pub Status is Row
+
+pub fn Decision.status(self) -> Status {
+  match self {
+    :allowlisted(_) | :approved(_) => :admitted
+    :denied(_) => :denied
+    :waiting => :waiting
+  }
+}
+
+// Decides about a device on a port that has the level `trust`, by the rules and rulings in force.
+//
+// A ruling comes before a rule. So an admission that names a rule rests on nothing else, and ends
+// when its class is removed.
+pub fn decide(
+  device: Device,
+  port: Port,
+  trust: Trust,
+  rules: [Rule],
+  rulings: [Ruling],
+) -> Decision {
+  spec is_allowed = any rule in rules { rule.trust == trust and rule.class == device.class }
+  spec is_approved = has_ruling(rulings, device, port, :approved)
+  spec is_denied = has_ruling(rulings, device, port, :denied)
+
+  claim (result.status() == :admitted) == ((is_allowed or is_approved) and not is_denied)
+  claim (result.status() == :denied) == is_denied
+
+  // What a decision names is in force, and is about this device.
+  claim match result {
+    :allowlisted(id) => rules.has(Rule { id, trust, class: device.class })
+    :approved(id) => rulings.has(Ruling { id, port, device, verdict: :approved })
+    :denied(id) => rulings.has(Ruling { id, port, device, verdict: :denied })
+    :waiting => true
+  }
+
+  here = rulings.filter(ruling => ruling.port == port and ruling.device == device)
+  if here.first_where(ruling => ruling.verdict == :denied) is some(denial) {
+    return :denied(denial.id)
+  }
+
+  if here.first_where(ruling => ruling.verdict == :approved) is some(approval) {
+    return :approved(approval.id)
+  }
+
+  rule = rules.first_where(rule => rule.trust == trust and rule.class == device.class)
+    else return :waiting
+  :allowlisted(rule.id)
+}
+
+// The fields are spelled out, so that the claims say what "that exact device and port" means.
+spec fn has_ruling(rulings: [Ruling], device: Device, port: Port, verdict: Verdict) -> Bool {
+  any ruling in rulings {
+    ruling.verdict == verdict
+      and ruling.port.workstation_id == port.workstation_id
+      and ruling.port.name == port.name
+      and ruling.device.class == device.class
+      and ruling.device.vendor == device.vendor
+      and ruling.device.model == device.model
+      and ruling.device.serial == device.serial
+  }
+}
+
+// Whatever was approved on other ports, a device that's moved is treated as a stranger.
+pub proof fn approvals_stay_on_their_port(
+  device: Device,
+  port: Port,
+  trust: Trust,
+  rules: [Rule],
+  elsewhere: [Ruling],
+) {
+  require every ruling in elsewhere { ruling.port != port }
+
+  claim decide(device, port, trust, rules, elsewhere).status()
+    == decide(device, port, trust, rules, []).status()
+}
+
+// Once its class is off the allowlist, a device that a rule admitted goes back to the queue.
+pub proof fn removing_a_class_revokes(
+  device: Device,
+  port: Port,
+  trust: Trust,
+  before: [Rule],
+  after: [Rule],
+  rulings: [Ruling],
+) {
+  require every rule in after { rule.trust != trust or rule.class != device.class }
+
+  claim if decide(device, port, trust, before, rulings) is :allowlisted(_) {
+    decide(device, port, trust, after, rulings) is :waiting
+  }
+}

@@ -1,0 +1,37 @@
+const drive = Device { class: "storage", vendor: 7, model: 9, serial: "S1" }
+const front = Port { workstation_id: 1, name: "front" }
+const allows_drives = Rule { id: 3, trust: :trusted, class: "storage" }
+const approval = Ruling { id: 5, port: front, device: drive, verdict: :approved }
+const denial = Ruling { id: 6, port: front, device: drive, verdict: :denied }
+
+test "a rule admits its own class at its own level" {
+  expect decide(drive, front, :trusted, [], []) == :waiting
+  expect decide(drive, front, :trusted, [allows_drives], []) == :allowlisted(3)
+  expect decide(drive, front, each(:limited, :untrusted), [allows_drives], []) == :waiting
+  expect decide(Device { ..drive, class: "keyboard" }, front, :trusted, [allows_drives], [])
+    == :waiting
+}
+
+test "an approval admits that device on that port, and nothing else" {
+  trust = each(Trust.all)
+  expect decide(drive, front, trust, [], [approval]) == :approved(5)
+
+  for other in [Port { ..front, name: "back" }, Port { ..front, workstation_id: 2 }] {
+    expect decide(drive, other, trust, [], [approval]) == :waiting
+  }
+
+  for other in [
+    Device { ..drive, class: "keyboard" },
+    Device { ..drive, vendor: 8 },
+    Device { ..drive, model: 8 },
+    Device { ..drive, serial: "s1" },
+  ] {
+    expect decide(other, front, trust, [], [approval]) == :waiting
+  }
+}
+
+test "a denial comes before an approval, and an approval before a rule" {
+  expect decide(drive, front, :trusted, [allows_drives], [approval]) == :approved(5)
+  expect decide(drive, front, :trusted, [allows_drives], [approval, denial]) == :denied(6)
+  expect decide(drive, front, :trusted, [allows_drives], [denial, approval]) == :denied(6)
+}
