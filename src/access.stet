@@ -1,8 +1,11 @@
 // Who is calling, and which rows they may reach.
 import json { Json }
+import sql
 import server/auth
 import server/http { SignedIn }
 import server/members_sql
+import server/owned
+import server/tables
 import server/verbs { NoDatabase }
 import ./database
 
@@ -42,3 +45,26 @@ pub Admin is verbs.Caller<Text> {
 pub fn sign_in(request: http.SignInRequest) -> auth.SignIn<Text> {
   members_sql.identify_caller(request, database.accounts)
 }
+
+// ## Tables
+// A statement can't name a table. Everyone with an account may read all of them, but rows to write
+// only come from a method of the caller who may.
+
+// Reads a list's `after` and `limit` from the query string.
+pub type Paging = owned.Wanted<100>
+
+type Writable<T> = sql.Writable<T, sql.Everyone>
+
+pub fn people() -> sql.Rows<members_sql.MemberName> { members_sql.member_names() }
+
+pub type Workstations {}
+Workstations is tables.Shared { name = "workstation" }
+
+pub fn workstations() -> sql.Rows<Workstations> { Workstations.rows().read_only() }
+pub fn Admin.workstations(self) -> Writable<Workstations> { Workstations.rows() }
+
+pub type Ports {}
+Ports is tables.Shared { name = "port" }
+
+pub fn ports() -> sql.Rows<Ports> { Ports.rows().read_only() }
+pub fn Admin.ports(self) -> Writable<Ports> { Ports.rows() }

@@ -13,5 +13,23 @@ pub type Migrations {}
 // At startup the server runs any of these that it hasn't run before. To change a table, add a step
 // at the end, and never edit one that has run.
 pub Migrations is db.Schema {
-  steps = [db.app_id("3cb0e9fa97d15fd3"), members_sql.create_table, session_sql.create_table]
+  steps = [
+    db.app_id("3cb0e9fa97d15fd3"),
+    members_sql.create_table,
+    session_sql.create_table,
+    db.step(
+      "create_workstation",
+      """
+        create type trust as enum ('untrusted', 'limited', 'trusted');
+        create table workstation (id bigserial primary key, name text not null unique);
+        create table port (
+          workstation_id bigint not null references workstation,
+          name text not null,
+          trust trust not null,
+          set_by text not null references st_member,
+          set_at timestamptz not null,
+          primary key (workstation_id, name))
+        """,
+    ),
+  ]
 }

@@ -26,3 +26,7 @@ pub fn add_person(admin: TestClient, name: Str, role: Str) -> (Text, TestClient)
   body = json.object().put("name", name).put("password", password_of(name)).put("role", role)
   (admin.post("/accounts", body.finish()).text_at("id"), signed_in(name))
 }
+
+pub fn new_workstation(admin: TestClient, name: Str) -> Int {
+  admin.post("/workstations", json.object().put("name", name).finish()).int_at("id")
+}

@@ -11,12 +11,14 @@ import server/session_sql
 import ./access
 import ./accounts
 import ./database
+import ./workstations
 
 fn add_routes(edit router: http.Router<Text>) {
   // A stored reply could repeat an admission that has since been revoked, so none is ever replayed.
   router.ignore_idempotency_keys()
 
   accounts.add_routes(edit router)
+  workstations.add_routes(edit router)
   router.health("/healthz", () => true)
 }
 
