@@ -1,6 +1,7 @@
 // Who is calling, and which rows they may reach.
 import json { Json }
 import sql
+import server/api_keys_sql
 import server/auth
 import server/http { SignedIn }
 import server/members_sql
@@ -42,8 +43,21 @@ pub Admin is verbs.Caller<Text> {
   }
 }
 
+// The agent of one workstation. Its key says which, and nothing that it sends can.
+pub check Agent { pub readonly workstation_id: Int }
+
+fn Agent.of_device(id: Str) -> Agent {
+  Agent { workstation_id: id.to_int() else panic("a key is only made for a workstation's id") }
+}
+
+// Fails with 401 unless the caller has a workstation's key.
+pub fn agent(caller: SignedIn<Text>) -> Agent { Agent.of_device(api_keys_sql.device_of(caller)) }
+
+// A bearer token is a person's session or an agent's key.
 pub fn sign_in(request: http.SignInRequest) -> auth.SignIn<Text> {
-  members_sql.identify_caller(request, database.accounts)
+  person = members_sql.identify_caller(request, database.accounts)
+  if person is not :unknown { return person }
+  api_keys_sql.by_api_key(request.bearer(), members_sql.account_of)
 }
 
 // ## Tables

@@ -1,4 +1,5 @@
 // The tables, and how people's accounts are kept.
+import server/api_keys_sql
 import server/db
 import server/members
 import server/members_sql
@@ -31,5 +32,6 @@ pub Migrations is db.Schema {
           primary key (workstation_id, name))
         """,
     ),
+    api_keys_sql.create_table,
   ]
 }

@@ -30,3 +30,10 @@ pub fn add_person(admin: TestClient, name: Str, role: Str) -> (Text, TestClient)
 pub fn new_workstation(admin: TestClient, name: Str) -> Int {
   admin.post("/workstations", json.object().put("name", name).finish()).int_at("id")
 }
+
+// Returns a client that has a new key of this workstation's.
+pub fn new_agent(admin: TestClient, workstation_id: Int) -> TestClient {
+  body = json.object().put("label", "agent").put("password", password_of(admin.name)).finish()
+  key = admin.post("/workstations/{workstation_id}/keys", body).text_at("key")
+  as_user("agent {workstation_id}").with_header("authorization", "Bearer {key}")
+}

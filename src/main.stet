@@ -10,6 +10,8 @@ import server/session
 import server/session_sql
 import ./access
 import ./accounts
+import ./agent
+import ./agent_keys
 import ./database
 import ./workstations
 
@@ -19,6 +21,8 @@ fn add_routes(edit router: http.Router<Text>) {
 
   accounts.add_routes(edit router)
   workstations.add_routes(edit router)
+  agent_keys.add_routes(edit router)
+  agent.add_routes(edit router)
   router.health("/healthz", () => true)
 }
 

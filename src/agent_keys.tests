@@ -1,0 +1,36 @@
+import server/scenarios { anonymous }
+import ./lab { add_person, new_agent, new_workstation, signed_in, with_server }
+
+with scenarios
+
+test "a key stands for its workstation until it's revoked" {
+  with_server(() => {
+    root = signed_in("root")
+    (one, two) = (new_workstation(root, "one"), new_workstation(root, "two"))
+    (first, second) = (new_agent(root, one), new_agent(root, one))
+    expect first.get("/agent").int_at("workstation_id") == one
+    expect new_agent(root, two).get("/agent").int_at("workstation_id") == two
+
+    key_id = root.get("/workstations/{one}/keys").text_at("0.id")
+    expect root.delete("/workstations/{two}/keys/{key_id}").status() == 404
+    expect first.get("/agent").status() == 200
+    expect root.delete("/workstations/{one}/keys/{key_id}").status() == 204
+    expect first.get("/agent").status() == 401 and second.get("/agent").status() == 200
+  })
+}
+
+test "a key needs an admin's password, and opens the agent's routes alone" {
+  with_server(() => {
+    root = signed_in("root")
+    (_, olga) = add_person(root, "olga", "operator")
+    id = new_workstation(root, "one")
+    body = `{"label":"agent","password":"the password of olga"}`
+    expect olga.post("/workstations/{id}/keys", body).status() == 403
+    expect root.post("/workstations/{id}/keys", body).status() == 403
+    expect root.post("/workstations/99/keys", body.replace("olga", "root")).status() == 404
+    expect root.get("/workstations/{id}/keys").body == "[]"
+
+    expect new_agent(root, id).get("/workstations").status() == 401
+    expect root.get("/agent").status() == 401 and anonymous().get("/agent").status() == 401
+  })
+}
