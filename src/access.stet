@@ -82,3 +82,9 @@ Ports is tables.Shared { name = "port" }
 
 pub fn ports() -> sql.Rows<Ports> { Ports.rows().read_only() }
 pub fn Admin.ports(self) -> Writable<Ports> { Ports.rows() }
+
+pub type Rules {}
+Rules is tables.Shared { name = "rule" }
+
+pub fn rules() -> sql.Rows<Rules> { Rules.rows().read_only() }
+pub fn Admin.rules(self) -> Writable<Rules> { Rules.rows() }

@@ -1,6 +1,7 @@
 // The tables, and how people's accounts are kept.
 import server/api_keys_sql
 import server/db
+import server/db_rules
 import server/members
 import server/members_sql
 import server/session_sql
@@ -33,5 +34,28 @@ pub Migrations is db.Schema {
         """,
     ),
     api_keys_sql.create_table,
+    db.step(
+      "create_rule",
+      """
+        create table rule (
+          id bigserial primary key,
+          trust trust not null,
+          class text not null,
+          added_by text not null references st_member,
+          added_at timestamptz not null default now(),
+          removed_by text references st_member,
+          removed_at timestamptz,
+          check ((removed_by is null) = (removed_at is null)));
+        create unique index rule_in_force on rule (trust, class) where removed_at is null
+        """,
+    ),
+    db_rules.on_update(
+      "rule_is_only_removed",
+      "rule",
+      """
+        old.removed_at is null and new.trust = old.trust and new.class = old.class
+          and new.added_by = old.added_by and new.added_at = old.added_at
+        """,
+    ),
   ]
 }

@@ -12,6 +12,7 @@ import ./access
 import ./accounts
 import ./agent
 import ./agent_keys
+import ./allowlists
 import ./database
 import ./workstations
 
@@ -23,6 +24,7 @@ fn add_routes(edit router: http.Router<Text>) {
   workstations.add_routes(edit router)
   agent_keys.add_routes(edit router)
   agent.add_routes(edit router)
+  allowlists.add_routes(edit router)
   router.health("/healthz", () => true)
 }
 
