@@ -67,7 +67,7 @@ pub fn sign_in(request: http.SignInRequest) -> auth.SignIn<Text> {
 // Reads a list's `after` and `limit` from the query string.
 pub type Paging = owned.Wanted<100>
 
-type Writable<T> = sql.Writable<T, sql.Everyone>
+pub type Writable<T> = sql.Writable<T, sql.Everyone>
 
 pub fn people() -> sql.Rows<members_sql.MemberName> { members_sql.member_names() }
 
@@ -88,3 +88,22 @@ Rules is tables.Shared { name = "rule" }
 
 pub fn rules() -> sql.Rows<Rules> { Rules.rows().read_only() }
 pub fn Admin.rules(self) -> Writable<Rules> { Rules.rows() }
+
+pub type Sightings {}
+
+Sightings is tables.Shared {
+  name = "sighting"
+  fixed = ["workstation_id", "port", "class", "vendor", "model", "serial"]
+}
+
+pub fn Agent.sightings(self) -> Writable<Sightings> {
+  Sightings.rows().restrict_to("workstation_id = {@workstation_id}")
+}
+
+pub type Decisions {}
+Decisions is tables.Shared { name = "decision" }
+
+pub fn decisions() -> sql.Rows<Decisions> { Decisions.rows().read_only() }
+
+// No caller writes a decision directly. package.stet lets only decisions.stet call this.
+pub fn decisions_to_add() -> Writable<Decisions> { Decisions.rows() }

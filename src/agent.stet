@@ -1,12 +1,22 @@
 // The routes that a workstation's agent calls. They take its key, and no other route does.
+import error
 import json { Json }
+import sql
+import server/db { Page, Tx }
 import server/http { SignedIn }
+import server/rate
+import server/row
 import server/verbs { Verbs }
-import ./access
+import ./access { Paging }
+import ./admission { Device, Name }
+import ./decisions { Sighting, Standing }
 
 pub fn add_routes(edit router: http.Router<Text>) {
   router.with(http.Options { caller_kinds: ["device"] }, group => {
     group.read("GET /agent", identify)
+    group.write("POST /agent/reports", report)
+    group.read("GET /agent/sightings", poll_all)
+    group.read("GET /agent/sightings/:id", poll)
   })
 }
 
@@ -14,4 +24,40 @@ data Identity is Json { workstation_id: Int }
 
 fn identify(caller: SignedIn<Text>) -> Identity {
   Identity { workstation_id: access.agent(caller).workstation_id }
+}
+
+// Every report is kept for good, so this bounds what one workstation can make the server store.
+const reports = rate.Rate { name: "reports", n: 3600, per: 1h, burst: 600 }
+
+data Report is Json { port: Name, device: Device }
+
+// Each report is decided afresh, which is how an admission ends once its rule has gone.
+fn report(caller: SignedIn<Text>, sent: Report) -> Standing {
+  agent = access.agent(caller)
+  rate.enforce(reports, "{agent.workstation_id}")
+  db.transaction(tx => {
+    device = sent.device
+    sighting = row.required(tx.execute_one<Sighting>("""
+      insert into {agent.sightings()} (workstation_id, port, class, vendor, model, serial)
+      values ({agent.workstation_id}, {sent.port},
+        {device.class}, {device.vendor}, {device.model}, {device.serial})
+      on conflict (workstation_id, port, class, vendor, model, serial)
+      do update set reported_at = now()
+      returning *
+      """))
+    decisions.decide_again(edit tx, agent.sightings(), sighting)
+    row.required(tx.find<Standing>(decisions.standings(agent.sightings().read_only()), sighting.id))
+  })
+}
+
+fn own_standings(caller: SignedIn<Text>) -> sql.Rows<Standing> {
+  decisions.standings(access.agent(caller).sightings().read_only())
+}
+
+fn poll_all(caller: SignedIn<Text>, paging: Paging) -> Page<Standing> {
+  db.page<Standing>(own_standings(caller), "id", paging.page())
+}
+
+fn poll(caller: SignedIn<Text>, id: Int) -> Standing {
+  error.found(db.find<Standing>(own_standings(caller), id))
 }

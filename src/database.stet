@@ -57,5 +57,68 @@ pub Migrations is db.Schema {
           and new.added_by = old.added_by and new.added_at = old.added_at
         """,
     ),
+    db.step(
+      "create_sighting",
+      """
+        create type status as enum ('admitted', 'denied', 'waiting');
+        create table sighting (
+          id bigserial primary key,
+          workstation_id bigint not null references workstation,
+          port text not null,
+          class text not null,
+          vendor bigint not null,
+          model bigint not null,
+          serial text not null,
+          reported_at timestamptz not null default now(),
+          decision_id bigint,
+          status status not null default 'waiting',
+          unique (workstation_id, port, class, vendor, model, serial),
+          check (decision_id is not null or status = 'waiting'));
+        create index sighting_by_workstation on sighting (workstation_id, id)
+        """,
+    ),
+    db.step(
+      "create_decision",
+      """
+        create table decision (
+          id bigserial primary key,
+          sighting_id bigint not null references sighting,
+          status status not null,
+          rule_id bigint references rule,
+          ruling_id bigint,
+          trust trust not null,
+          trust_set_by text references st_member,
+          made_at timestamptz not null default now(),
+          unique (sighting_id, id, status),
+          constraint names_one_basis
+            check (num_nonnulls(rule_id, ruling_id) = case status when 'waiting' then 0 else 1 end));
+        alter table sighting add foreign key (id, decision_id, status)
+          references decision (sighting_id, id, status)
+        """,
+    ),
+    // These check each decision against the stored rows, apart from the code that made it.
+    db_rules.on_insert(
+      "decision_has_its_ports_trust",
+      "decision",
+      """
+        new.trust = coalesce(
+          (select port.trust from sighting
+            join port on port.workstation_id = sighting.workstation_id and port.name = sighting.port
+            where sighting.id = new.sighting_id),
+          'untrusted')
+        """,
+    ),
+    db_rules.on_insert(
+      "decision_has_a_rule_in_force",
+      "decision",
+      """
+        new.rule_id is null or (new.status = 'admitted' and exists (
+          select 1 from rule join sighting on sighting.class = rule.class
+          where rule.id = new.rule_id and sighting.id = new.sighting_id
+            and rule.trust = new.trust and rule.removed_at is null))
+        """,
+    ),
+    db_rules.on_update("decision_is_never_changed", "decision", "false"),
+    db_rules.on_delete("decision_is_never_deleted", "decision", "false"),
   ]
 }

@@ -37,3 +37,39 @@ pub fn new_agent(admin: TestClient, workstation_id: Int) -> TestClient {
   key = admin.post("/workstations/{workstation_id}/keys", body).text_at("key")
   as_user("agent {workstation_id}").with_header("authorization", "Bearer {key}")
 }
+
+// Has an agent report a device, which is a certain drive unless the caller says otherwise.
+pub fn plug_in(agent: TestClient, port: Str, class: Str = "storage", serial: Str = "S1") -> Reply {
+  device = json.object().put("class", class).put("vendor", 7).put("model", 9).put("serial", serial)
+  agent.post("/agent/reports", json.object().put("port", port).object("device", device).finish())
+}
+
+pub fn polled_status(agent: TestClient, sighting_id: Int) -> Text {
+  agent.get("/agent/sightings/{sighting_id}").text_at("status")
+}
+
+// An admin, an operator, and the agent of a workstation whose port "front" is trusted.
+pub data Lab { root: TestClient, olga: TestClient, workstation_id: Int, agent: TestClient }
+
+pub fn with_lab(scene: fn(Lab)) {
+  with_server(() => {
+    root = signed_in("root")
+    (_, olga) = add_person(root, "olga", "operator")
+    workstation_id = new_workstation(root, "bench")
+    lab = Lab { root, olga, workstation_id, agent: new_agent(root, workstation_id) }
+    lab.rate_port("front", "trusted")
+    scene(lab)
+  })
+}
+
+pub fn Lab.rate_port(self, port: Str, trust: Str) {
+  body = json.object().put("trust", trust).finish()
+  expect @root.put("/workstations/{@workstation_id}/ports/{port}", body).status() == 204
+}
+
+// Returns the rule's id.
+pub fn Lab.allow(self, trust: Str, class: Str) -> Int {
+  expect @root.put("/allowlists/{trust}/{class}", "").status() == 204
+  listed = @root.get("/allowlists/{trust}")
+  listed.int_at("items.{listed.int_at("items.size") - 1}.id")
+}

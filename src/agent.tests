@@ -1,0 +1,88 @@
+import tasks
+import server/scenarios
+import ./lab { new_agent, new_workstation, plug_in, polled_status, with_lab }
+
+with scenarios
+
+test "a report is admitted by the allowlist of its port's level, and otherwise waits" {
+  with_lab(bench => {
+    rule_id = bench.allow("trusted", "storage")
+    admitted = plug_in(bench.agent, "front")
+    expect admitted.text_at("status") == "admitted" and admitted.int_at("rule_id") == rule_id
+    expect plug_in(bench.agent, "front", "camera").text_at("status") == "waiting"
+
+    unrated = plug_in(bench.agent, "back")
+    expect unrated.text_at("status") == "waiting" and unrated.text_at("trust") == "untrusted"
+    _ = bench.allow("untrusted", "storage")
+    expect plug_in(bench.agent, "back").text_at("status") == "admitted"
+  })
+}
+
+test "removing a class or lowering a port's trust revokes at the next report" {
+  with_lab(bench => {
+    _ = bench.allow("trusted", "storage")
+    id = plug_in(bench.agent, "front").int_at("id")
+    if each(true, false) {
+      expect bench.root.delete("/allowlists/trusted/storage").status() == 204
+    } else {
+      bench.rate_port("front", "limited")
+    }
+
+    expect polled_status(bench.agent, id) == "admitted"
+    again = plug_in(bench.agent, "front")
+    expect again.int_at("id") == id and again.text_at("status") == "waiting"
+    expect polled_status(bench.agent, id) == "waiting"
+  })
+}
+
+test "an idempotency key doesn't bring back an admission" {
+  with_lab(bench => {
+    agent = bench.agent.with_header("idempotency-key", "same")
+    _ = bench.allow("trusted", "storage")
+    expect plug_in(agent, "front").text_at("status") == "admitted"
+    _ = bench.root.delete("/allowlists/trusted/storage")
+    expect plug_in(agent, "front").text_at("status") == "waiting"
+  })
+}
+
+test "an agent has neither the trust nor the sightings of another workstation" {
+  with_lab(bench => {
+    other = new_agent(bench.root, new_workstation(bench.root, "other"))
+    _ = bench.allow("trusted", "storage")
+    id = plug_in(bench.agent, "front").int_at("id")
+    expect other.get("/agent/sightings/{id}").status() == 404
+    expect other.get("/agent/sightings").int_at("items.size") == 0
+    expect plug_in(other, "front").text_at("status") == "waiting"
+    expect bench.agent.get("/agent/sightings").int_at("items.size") == 1
+  })
+}
+
+test "a malformed report is refused" {
+  with_lab(bench => {
+    good = `{"port":"front","device":{"class":"hub","vendor":7,"model":9,"serial":"S1"}}`
+    for (part, bad) in [
+      (`"front"`, `"front","trust":"trusted"`),
+      (`"front"`, `"front","workstation_id":2`),
+      ("front", "Front"),
+      ("hub", ""),
+      ("7", "-1"),
+      ("9", "4294967296"),
+      ("S1", ""),
+      ("S1", `S\u0000`),
+      ("S1", "x".repeat(256)),
+    ] {
+      expect bench.agent.post("/agent/reports", good.replace(part, bad)).status() == 400
+    }
+
+    expect bench.agent.get("/agent/sightings").int_at("items.size") == 0
+    expect bench.agent.post("/agent/reports", good.replace("9", "4294967295")).status() == 200
+  })
+}
+
+test "reports of one device that come at once make one sighting" {
+  with_lab(bench => {
+    replies = simulate(only: [], () => tasks.map_index(3, _ => plug_in(bench.agent, "front")))
+    expect replies.all(reply => reply.int_at("id") == replies[0].int_at("id"))
+    expect bench.agent.get("/agent/sightings").int_at("items.size") == 1
+  })
+}
