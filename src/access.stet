@@ -33,6 +33,16 @@ pub Auditor is verbs.Caller<Text> {
   }
 }
 
+pub check Operator { pub readonly caller: SignedIn<Text> }
+
+pub Operator is verbs.Caller<Text> {
+  checks = ["auditor", "operator"]
+  role = Role.operator.rank
+  fn admit(take by: SignedIn<Text>, _given: (), edit _tx: NoDatabase) -> Operator {
+    Operator { caller: by }
+  }
+}
+
 pub check Admin { pub readonly caller: SignedIn<Text> }
 
 pub Admin is verbs.Caller<Text> {
@@ -96,9 +106,18 @@ Sightings is tables.Shared {
   fixed = ["workstation_id", "port", "class", "vendor", "model", "serial"]
 }
 
+pub fn sightings() -> sql.Rows<Sightings> { Sightings.rows().read_only() }
+pub fn Operator.sightings(self) -> Writable<Sightings> { Sightings.rows() }
+
 pub fn Agent.sightings(self) -> Writable<Sightings> {
   Sightings.rows().restrict_to("workstation_id = {@workstation_id}")
 }
+
+pub type Rulings {}
+Rulings is tables.Shared { name = "ruling" }
+
+pub fn rulings() -> sql.Rows<Rulings> { Rulings.rows().read_only() }
+pub fn Operator.rulings(self) -> Writable<Rulings> { Rulings.rows() }
 
 pub type Decisions {}
 Decisions is tables.Shared { name = "decision" }

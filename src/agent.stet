@@ -46,7 +46,6 @@ fn report(caller: SignedIn<Text>, sent: Report) -> Standing {
       returning *
       """))
     decisions.decide_again(edit tx, agent.sightings(), sighting)
-    row.required(tx.find<Standing>(decisions.standings(agent.sightings().read_only()), sighting.id))
   })
 }
 

@@ -120,5 +120,44 @@ pub Migrations is db.Schema {
     ),
     db_rules.on_update("decision_is_never_changed", "decision", "false"),
     db_rules.on_delete("decision_is_never_deleted", "decision", "false"),
+    // The foreign key from decision keeps a ruling from being used for another device or port.
+    db.step(
+      "create_ruling",
+      """
+        create type verdict as enum ('approved', 'denied');
+        create table ruling (
+          id bigserial primary key,
+          sighting_id bigint not null references sighting,
+          verdict verdict not null,
+          made_by text not null references st_member,
+          made_at timestamptz not null default now(),
+          withdrawn_by text references st_member,
+          withdrawn_at timestamptz,
+          unique (sighting_id, id),
+          check ((withdrawn_by is null) = (withdrawn_at is null)));
+        create unique index ruling_in_force on ruling (sighting_id) where withdrawn_at is null;
+        alter table decision add foreign key (sighting_id, ruling_id)
+          references ruling (sighting_id, id);
+        create index sighting_waiting on sighting (id) where status = 'waiting'
+        """,
+    ),
+    db_rules.on_insert(
+      "decision_has_a_ruling_in_force",
+      "decision",
+      """
+        new.ruling_id is null or exists (
+          select 1 from ruling
+          where ruling.id = new.ruling_id and ruling.withdrawn_at is null
+            and (ruling.verdict = 'approved') = (new.status = 'admitted'))
+        """,
+    ),
+    db_rules.on_update(
+      "ruling_is_only_withdrawn",
+      "ruling",
+      """
+        old.withdrawn_at is null and new.sighting_id = old.sighting_id
+          and new.verdict = old.verdict and new.made_by = old.made_by and new.made_at = old.made_at
+        """,
+    ),
   ]
 }

@@ -5,9 +5,9 @@ import sql { Row }
 import server/db { Tx }
 import server/row
 import ./access { Sightings, Writable }
-import ./admission { Decision, Device, Port, Rule, Status, Trust }
+import ./admission { Decision, Device, Port, Rule, Ruling, Status, Trust }
 
-pub data Sighting is Row { id: Int, port: Port, device: Device }
+pub data Sighting is Row { id: Int, port: Port, device: Device, status: Status }
 
 // A decision as its columns have it.
 data Outcome { status: Status, rule_id: Int?, ruling_id: Int? }
@@ -45,13 +45,19 @@ fn trust_of(edit tx: Tx, port: Port) -> PortTrust {
 }
 
 // Decides about one of `sightings` by what's in force now, and makes that its standing decision.
-pub fn decide_again(edit tx: Tx, sightings: Writable<Sightings>, sighting: Sighting) {
+pub fn decide_again(edit tx: Tx, sightings: Writable<Sightings>, sighting: Sighting) -> Standing {
   port_trust = trust_of(edit tx, sighting.port)
   rules = tx.all<Rule>(
     "select * from {access.rules()} where class = {sighting.device.class} and removed_at is null"
   )
-  outcome =
-    Outcome.of(admission.decide(sighting.device, sighting.port, port_trust.trust, rules, []))
+  rulings = tx.all<Ruling>("""
+    select ruling.id, verdict, workstation_id, port, class, vendor, model, serial
+    from {access.rulings()} join {access.sightings()} on sighting.id = ruling.sighting_id
+    where sighting_id = {sighting.id} and withdrawn_at is null
+    """)
+
+  decision = admission.decide(sighting.device, sighting.port, port_trust.trust, rules, rulings)
+  outcome = Outcome.of(decision)
   decision_id = row.required(tx.execute_one<Int>("""
     insert into {access.decisions_to_add()} (sighting_id, status, rule_id, ruling_id, trust, trust_set_by)
     values ({sighting.id}, {outcome.status}, {outcome.rule_id}, {outcome.ruling_id},
@@ -62,6 +68,8 @@ pub fn decide_again(edit tx: Tx, sightings: Writable<Sightings>, sighting: Sight
     update {sightings} set decision_id = {decision_id}, status = {outcome.status}
     where id = {sighting.id}
     """)
+
+  row.required(tx.find<Standing>(standings(sightings.read_only()), sighting.id))
 }
 
 // A sighting with its standing decision. `trust` is its port's level when that was made.

@@ -14,6 +14,7 @@ import ./agent
 import ./agent_keys
 import ./allowlists
 import ./database
+import ./queue
 import ./workstations
 
 fn add_routes(edit router: http.Router<Text>) {
@@ -25,6 +26,7 @@ fn add_routes(edit router: http.Router<Text>) {
   agent_keys.add_routes(edit router)
   agent.add_routes(edit router)
   allowlists.add_routes(edit router)
+  queue.add_routes(edit router)
   router.health("/healthz", () => true)
 }
 

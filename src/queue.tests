@@ -1,0 +1,92 @@
+import tasks
+import server/scenarios
+import ./lab { add_person, new_agent, new_workstation, plug_in, polled_status, with_lab }
+
+with scenarios
+
+test "an approval admits the device on its port, and nowhere else" {
+  with_lab(bench => {
+    other_id = new_workstation(bench.root, "other")
+    _ = bench.root.put("/workstations/{other_id}/ports/front", `{"trust":"trusted"}`)
+    bench.rate_port("side", "trusted")
+    id = plug_in(bench.agent, "front").int_at("id")
+    expect bench.olga.get("/queue").int_at("items.0.id") == id
+
+    ruling_id = bench.olga.post("/queue/{id}/approve", "").int_at("ruling_id")
+    expect polled_status(bench.agent, id) == "admitted"
+    expect bench.olga.get("/queue").int_at("items.size") == 0
+
+    for elsewhere in [
+      plug_in(bench.agent, "side"),
+      plug_in(bench.agent, "back"),
+      plug_in(new_agent(bench.root, other_id), "front"),
+      plug_in(bench.agent, "front", serial: "S2"),
+      plug_in(bench.agent, "front", class: "keyboard"),
+    ] {
+      expect elsewhere.text_at("status") == "waiting"
+    }
+
+    expect bench.olga.get("/queue").int_at("items.size") == 5
+    expect bench.olga.get("/queue?workstation_id={other_id}").int_at("items.size") == 1
+
+    bench.rate_port("front", "untrusted")
+    expect plug_in(bench.agent, "front").int_at("ruling_id") == ruling_id
+  })
+}
+
+test "a denial outranks an allowlist until it's withdrawn" {
+  with_lab(bench => {
+    id = plug_in(bench.agent, "front").int_at("id")
+    ruling_id = bench.olga.post("/queue/{id}/deny", "").int_at("ruling_id")
+    expect bench.olga.post("/queue/{id}/approve", "").status() == 409
+
+    rule_id = bench.allow("trusted", "storage")
+    expect plug_in(bench.agent, "front").text_at("status") == "denied"
+    expect bench.olga.post("/rulings/{ruling_id}/withdraw", "").int_at("rule_id") == rule_id
+    expect polled_status(bench.agent, id) == "admitted"
+  })
+}
+
+test "a withdrawn approval ends at once, and a late retry doesn't end the next one" {
+  with_lab(bench => {
+    id = plug_in(bench.agent, "front").int_at("id")
+    first = bench.olga.post("/queue/{id}/approve", "").int_at("ruling_id")
+    expect bench.olga.post("/rulings/{first}/withdraw", "").status() == 200
+    expect polled_status(bench.agent, id) == "waiting"
+
+    expect bench.olga.post("/queue/{id}/approve", "").int_at("ruling_id") != first
+    expect bench.olga.post("/rulings/{first}/withdraw", "").status() == 409
+    expect polled_status(bench.agent, id) == "admitted"
+  })
+}
+
+test "neither an auditor nor an agent can rule" {
+  with_lab(bench => {
+    (_, audrey) = add_person(bench.root, "audrey", "auditor")
+    id = plug_in(bench.agent, "front").int_at("id")
+    for path in ["/queue/{id}/approve", "/queue/{id}/deny", "/rulings/1/withdraw"] {
+      expect audrey.post(path, "").status() == 403
+      expect bench.agent.post(path, "").status() == 401
+    }
+
+    expect bench.olga.post("/queue/99/approve", "").status() == 404
+    expect bench.olga.post("/rulings/99/withdraw", "").status() == 404
+    expect audrey.get("/queue").int_at("items.0.id") == id
+  })
+}
+
+test "when an approval, a denial and a report come at once, one ruling wins and stands" {
+  with_lab(bench => {
+    id = plug_in(bench.agent, "front").int_at("id")
+    statuses = simulate(only: [], () => {
+      tasks.map_index(3, i => match i {
+        0 => bench.olga.post("/queue/{id}/approve", "").status()
+        1 => bench.root.post("/queue/{id}/deny", "").status()
+        else => plug_in(bench.agent, "front").status()
+      })
+    })
+
+    expect statuses == [200, 409, 200] or statuses == [409, 200, 200]
+    expect polled_status(bench.agent, id) == if statuses[0] == 200 { "admitted" } else { "denied" }
+  })
+}
