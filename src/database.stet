@@ -159,5 +159,12 @@ pub Migrations is db.Schema {
           and new.verdict = old.verdict and new.made_by = old.made_by and new.made_at = old.made_at
         """,
     ),
+    db.step(
+      "index_for_audit",
+      """
+        create index sighting_by_serial on sighting (serial);
+        create index decision_by_rule on decision (rule_id, id) where rule_id is not null
+        """,
+    ),
   ]
 }

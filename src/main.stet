@@ -13,6 +13,7 @@ import ./accounts
 import ./agent
 import ./agent_keys
 import ./allowlists
+import ./audit
 import ./database
 import ./queue
 import ./workstations
@@ -27,6 +28,7 @@ fn add_routes(edit router: http.Router<Text>) {
   agent.add_routes(edit router)
   allowlists.add_routes(edit router)
   queue.add_routes(edit router)
+  audit.add_routes(edit router)
   router.health("/healthz", () => true)
 }
 
