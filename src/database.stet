@@ -166,5 +166,14 @@ pub Migrations is db.Schema {
         create index decision_by_rule on decision (rule_id, id) where rule_id is not null
         """,
     ),
+    // Decisions and rulings name a device and a port by their sighting.
+    db_rules.on_update(
+      "sighting_keeps_its_identity",
+      "sighting",
+      """
+        new.workstation_id = old.workstation_id and new.port = old.port and new.class = old.class
+          and new.vendor = old.vendor and new.model = old.model and new.serial = old.serial
+        """,
+    ),
   ]
 }
