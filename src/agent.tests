@@ -86,3 +86,14 @@ test "reports of one device that come at once make one sighting" {
     expect bench.agent.get("/agent/sightings").int_at("items.size") == 1
   })
 }
+
+test "a workstation that floods the server is slowed, and no other is" {
+  set_time_limit(2m)
+  with_lab(bench => {
+    other = new_agent(bench.root, new_workstation(bench.root, "other"))
+    statuses = List.filled_by(700, _ => plug_in(bench.agent, "front").status())
+    expect statuses[..600].all(status => status == 200) and statuses.has(429)
+    expect plug_in(other, "front").status() == 200
+    expect bench.agent.get("/agent/sightings").status() == 200
+  })
+}
