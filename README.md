@@ -1,3 +1,84 @@
 # Device Admission Console
 
 An HTTP service on Postgres that decides which plugged-in devices a lab's workstations may use.
+Agents report each device. If its class is on the allowlist for its port's trust level, it's
+admitted, and otherwise it waits for an operator to approve or deny it on that port. Auditors can
+see why each decision was made.
+
+## Running it
+Build it with `stet build`. It needs Postgres 14 or later, and makes its own tables and first admin.
+
+    export ADMIN_NAME=root ADMIN_PASSWORD=$(openssl rand -hex 16)
+    kit/bin/with-database tmp/main &
+
+That serves http://127.0.0.1:8080 on a development database. For a real one, set `DATABASE_URL` and
+run `tmp/main` itself. `HOST` and `PORT` say where it listens, and `HOSTS` lists the names that it
+answers to. Several copies can share a database.
+
+Once it's up, this sets up a workstation, reports a drive, approves it and asks why it's admitted:
+
+    api() { curl -s -H "Authorization: Bearer $1" -X "$2" "127.0.0.1:8080$3" ${4:+--json "$4"}; }
+    field() { python3 -c "import json, sys; print(json.load(sys.stdin)['$1'])"; }
+
+    admin=$(curl -s 127.0.0.1:8080/login -d "name=root&password=$ADMIN_PASSWORD" | field token)
+    api $admin POST /workstations '{"name": "bench-1"}'
+    api $admin PUT /workstations/1/ports/front '{"trust": "trusted"}'
+    api $admin PUT /allowlists/trusted/keyboard
+    agent=$(api $admin POST /workstations/1/keys '{"label": "agent", "password": "'$ADMIN_PASSWORD'"}' | field key)
+
+    drive='{"class": "storage", "vendor": 7, "model": 9, "serial": "S1"}'
+    api $agent POST /agent/reports '{"port": "front", "device": '"$drive}"  # waiting
+    api $admin POST /queue/1/approve
+    api $agent GET /agent/sightings/1                                       # admitted
+    api $agent POST /agent/reports '{"port": "back", "device": '"$drive}"   # waiting
+    api $admin GET /decisions/2
+
+## Routes
+A *sighting* is one device on one port, a *rule* is one class on one allowlist, and a *ruling* is an
+approval or a denial. The trust levels are `untrusted`, `limited` and `trusted`. A sighting's
+`status` is `admitted`, `denied` or `waiting`, and an agent enables the device only if it's told
+`admitted`.
+
+People send their session's token, and agents their key, as a bearer token. The roles are `auditor`,
+`operator` and `admin`, and each may do all that the earlier ones may.
+
+| Who | Route | What it takes or does |
+|-|-|-|
+| Anyone | `POST /login` | `name`, `password`. Returns a `token` |
+| | `GET /healthz` | Says whether it's up |
+| Agent | `POST /agent/reports` | `port`, `device`. Returns the sighting, with its new decision |
+| | `GET /agent/sightings`, `/agent/sightings/:id` | Polls for its workstation's decisions |
+| | `GET /agent` | Says which workstation the key is for |
+| Auditor | `GET /queue` | Waiting sightings, in the order first seen. Filter: `workstation_id` |
+| | `GET /decisions` | Newest first. Filters: `serial`, `workstation_id`, `sighting_id`, `rule_id`, `status` |
+| | `GET /decisions/:id` | A decision, with its rule or ruling and who made that |
+| | `GET /allowlists/:trust`, `/workstations`, `/workstations/:id/ports`, `/accounts` | Lists them |
+| | `POST /password`, `/logout` | The first takes `old_password`, `new_password` |
+| Operator | `POST /queue/:id/approve`, `/queue/:id/deny` | Rules on a waiting sighting |
+| | `POST /rulings/:id/withdraw` | Takes a ruling back |
+| Admin | `PUT`, `DELETE /allowlists/:trust/:class` | Adds or removes a class |
+| | `POST /workstations` | `name` |
+| | `PUT /workstations/:id/ports/:name` | `trust` |
+| | `POST /workstations/:id/keys` | `label`, and the admin's own `password`. Shows the `key` once |
+| | `GET /workstations/:id/keys`, `DELETE /workstations/:id/keys/:key_id` | Lists or revokes keys |
+| | `POST /accounts` | `name`, `password`, `role` |
+| | `PUT /accounts/:id/role`, `POST /accounts/:id/disable`, `/accounts/:id/enable` | The first takes `role` |
+
+Lists other than accounts and keys come as `items`, up to 100 at a time. Pass a page's `next` as
+`?after=` for the rest. NOTES.md has the finer rules, and the open questions.
+
+## What's proved, and what isn't
+**Proved** of the decision function, for any rules and rulings that it's given:
+- It admits a device exactly when its class is allowed at the port's level or that exact device is
+  approved on that exact port, and it hasn't been denied there.
+- Approvals on other ports never get a device admitted.
+- A device that a rule admitted goes back to waiting once its class is off that allowlist.
+- An admission names exactly one rule or approval, and that one covers the device.
+
+**Checked by the database on every write:** a decision has its port's trust level, and an admission
+names one rule or approval that's in force and covers it. No decision is changed or deleted, and
+what it names isn't rewritten.
+
+**Only tested:** finding the rules, rulings and trust level for a report, deciding afresh at each
+report, what the replies show, and who may call each route. The tests compare the server with a plain
+model, race callers, inject faults, and run two real copies on one database.
