@@ -3,6 +3,7 @@ import sql
 import server/db
 import server/scenarios
 import server/test_db
+import ./access { Sightings }
 import ./lab { plug_in, with_lab }
 
 with scenarios
@@ -26,51 +27,91 @@ fn with_history(scene: fn()) {
   })
 }
 
-fn is_saved(statement: sql.Statement) -> Bool {
+// Sends the statements in one transaction. Returns "saved", or the name of the rule or constraint
+// that refused them, so that one check can't hide the loss of another.
+fn outcome(statements: [sql.Statement]) -> Text {
   with db.Pool = db.new_pool(), db.Db = test_db.of_scene() {
-    db.transaction(tx => tx.execute(statement)) catch _ { return false }
+    db.transaction(tx => for statement in statements { tx.execute(statement) }) catch e {
+      return "{e.detail()}".cut_last(' ').1?.trim_suffix(")") else "{e.detail()}"
+    }
   }
 
-  true
+  "saved"
 }
 
-fn can_record(sighting_id: Int, trust: Str, status: Str, rule_id: Int?, ruling_id: Int?) -> Bool {
-  is_saved("""
+fn add_decision(
+  sighting_id: Int,
+  trust: Str,
+  status: Str,
+  rule_id: Int?,
+  ruling_id: Int?,
+) -> sql.Statement {
+  """
     insert into decision (sighting_id, trust, status, rule_id, ruling_id)
     values ({sighting_id}, {trust}::trust, {status}::status, {rule_id}, {ruling_id})
-    """)
+    """
+}
+
+fn stand_by_latest(sighting_id: Int) -> sql.Statement {
+  """
+    update sighting set (decision_id, status) =
+      (select id, status from decision where sighting_id = {sighting_id} order by id desc limit 1)
+    where id = {sighting_id}
+    """
+}
+
+// Tries to add a decision and make it the standing one, as the server does.
+fn record(sighting_id: Int, trust: Str, status: Str, rule_id: Int?, ruling_id: Int?) -> Text {
+  outcome([
+    add_decision(sighting_id, trust, status, rule_id, ruling_id),
+    stand_by_latest(sighting_id),
+  ])
 }
 
 test "an admission is saved only with one rule or approval that covers it" {
   with_history(() => {
-    expect can_record(1, "trusted", "admitted", 1, none)
-    expect can_record(3, "trusted", "admitted", none, 3)
-    expect can_record(2, "untrusted", "denied", none, 2)
+    expect record(1, "trusted", "admitted", 1, none) == "saved"
+    expect record(3, "trusted", "admitted", none, 3) == "saved"
+    expect record(2, "untrusted", "denied", none, 2) == "saved"
 
-    expect not can_record(1, "trusted", "admitted", none, none)
-    expect not can_record(2, "untrusted", "admitted", 1, none)  // another level's rule
-    expect not can_record(2, "trusted", "admitted", 1, none)    // not its port's level
-    expect not can_record(3, "trusted", "admitted", 1, none)    // another class's rule
-    expect not can_record(3, "trusted", "admitted", 2, none)    // a removed rule
-    expect not can_record(1, "trusted", "admitted", none, 3)    // another sighting's approval
-    expect not can_record(2, "untrusted", "admitted", none, 1)  // a withdrawn approval
-    expect not can_record(2, "untrusted", "admitted", none, 2)  // a denial
+    expect record(1, "trusted", "admitted", none, none) == "names_one_basis"
+    expect record(3, "trusted", "admitted", 1, 3) == "names_one_basis"
+    expect record(2, "trusted", "admitted", 1, none) == "decision_has_its_ports_trust"
+
+    // Another level's rule, another class's, and one that has been removed
+    expect record(2, "untrusted", "admitted", 1, none) == "decision_has_a_rule_in_force"
+    expect record(3, "trusted", "admitted", 1, none) == "decision_has_a_rule_in_force"
+    expect record(3, "trusted", "admitted", 2, none) == "decision_has_a_rule_in_force"
+
+    // Another sighting's approval, a withdrawn one, and a denial
+    expect record(1, "trusted", "admitted", none, 3) == "decision_sighting_id_ruling_id_fkey"
+    expect record(2, "untrusted", "admitted", none, 1) == "decision_has_a_ruling_in_force"
+    expect record(2, "untrusted", "admitted", none, 2) == "decision_has_a_ruling_in_force"
   })
 }
 
 test "what a decision rests on can't be rewritten" {
   with_history(() => {
-    expect is_saved("update sighting set reported_at = now()")
+    expect outcome(["update sighting set reported_at = now()"]) == "saved"
 
-    expect not is_saved("update sighting set status = 'admitted' where id = 2")
-    expect not is_saved("update sighting set serial = 'S2'")
-    expect not is_saved("update sighting set port = 'side' where id = 3")
-    expect not is_saved("update decision set made_at = now()")
-    expect not is_saved("delete from decision where id = 2")
-    expect not is_saved("update rule set class = 'hub' where id = 1")
-    expect not is_saved("update rule set removed_by = null, removed_at = null")
-    expect not is_saved("delete from rule where id = 1")
-    expect not is_saved("update ruling set verdict = 'approved' where id = 2")
-    expect not is_saved("delete from ruling where id = 1")
+    expect outcome(["update sighting set status = 'admitted' where id = 2"])
+      == "sighting_id_decision_id_status_fkey"
+
+    changes: [sql.Fragment<Sightings>] = [
+      "port = 'side'", "class = 'hub'", "vendor = 8", "model = 8", "serial = 'S2'",
+    ]
+    for change in changes {
+      expect outcome(["update sighting set {change} where id = 3"]) == "sighting_keeps_its_identity"
+    }
+
+    expect outcome(["update decision set made_at = now()"]) == "decision_is_never_changed"
+    expect outcome(["delete from decision where id = 2"]) == "decision_is_never_deleted"
+    expect outcome(["update rule set class = 'hub' where id = 1"]) == "rule_is_only_removed"
+    expect outcome(["update rule set removed_by = null, removed_at = null"])
+      == "rule_is_only_removed"
+    expect outcome(["delete from rule where id = 1"]) == "decision_rule_id_fkey"
+    expect outcome(["update ruling set verdict = 'approved' where id = 2"])
+      == "ruling_is_only_withdrawn"
+    expect outcome(["delete from ruling where id = 1"]) == "decision_sighting_id_ruling_id_fkey"
   })
 }
