@@ -175,5 +175,11 @@ pub Migrations is db.Schema {
           and new.vendor = old.vendor and new.model = old.model and new.serial = old.serial
         """,
     ),
+    // Agents are told the standing decision, and an older one's rule or approval may have gone.
+    db_rules.always(
+      "sighting_has_its_latest_decision",
+      "sighting",
+      "decision_id = (select max(id) from decision where sighting_id = sighting.id)",
+    ),
   ]
 }

@@ -115,3 +115,29 @@ test "what a decision rests on can't be rewritten" {
     expect outcome(["delete from ruling where id = 1"]) == "decision_sighting_id_ruling_id_fkey"
   })
 }
+
+test "a sighting can only stand by its latest decision" {
+  with_history(() => {
+    // Decision 4 admitted sighting 2, by the approval that has since been withdrawn.
+    expect outcome(["update sighting set decision_id = 4, status = 'admitted' where id = 2"])
+      == "sighting_has_its_latest_decision"
+
+    // Decision 1 admitted sighting 1, by a rule that now goes.
+    expect outcome(["update rule set removed_by = added_by, removed_at = now() where id = 1"])
+      == "saved"
+    expect outcome([add_decision(1, "trusted", "waiting", none, none)])
+      == "sighting_has_its_latest_decision"
+    expect record(1, "trusted", "waiting", none, none) == "saved"
+    expect outcome(["update sighting set decision_id = 1, status = 'admitted' where id = 1"])
+      == "sighting_has_its_latest_decision"
+
+    // With no decision, it would be missing from both the queue and its agent's polls.
+    expect outcome(["update sighting set decision_id = null where id = 1"])
+      == "sighting_has_its_latest_decision"
+    undecided: sql.Statement = """
+      insert into sighting (workstation_id, port, class, vendor, model, serial)
+      values (1, 'side', 'hub', 7, 9, 'S1')
+      """
+    expect outcome([undecided]) == "sighting_has_its_latest_decision"
+  })
+}
