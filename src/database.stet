@@ -175,11 +175,38 @@ pub Migrations is db.Schema {
           and new.vendor = old.vendor and new.model = old.model and new.serial = old.serial
         """,
     ),
-    // Agents are told the standing decision, and an older one's rule or approval may have gone.
-    db_rules.always(
-      "sighting_has_its_latest_decision",
+    // Agents are told a sighting's standing decision, and an older one's rule or approval may have
+    // gone. This rule and the next keep it the latest.
+    db_rules.on_update(
+      "sighting_never_goes_back",
       "sighting",
-      "decision_id = (select max(id) from decision where sighting_id = sighting.id)",
+      "(old.decision_id is null or new.decision_id >= old.decision_id)",
+    ),
+    // A new decision stands, and names its sighting's ruling if one is in force. So no rule can
+    // admit a device that's denied. It's one rule, since each that reads a table slows a report.
+    db_rules.on_insert(
+      "decision_stands_and_follows_its_ruling",
+      "decision",
+      """
+        exists (
+          select 1 from sighting
+          left join ruling on ruling.sighting_id = sighting.id and ruling.withdrawn_at is null
+          where sighting.id = new.sighting_id and sighting.decision_id = new.id
+            and ruling.id is not distinct from new.ruling_id
+            and (ruling.id is null or (ruling.verdict = 'approved') = (new.status = 'admitted')))
+        """,
+    ),
+    // The rule above asks for all that this one did.
+    db_rules.drop("decision_has_a_ruling_in_force"),
+    // A ruling is in force exactly while its sighting's latest decision names it.
+    db_rules.always(
+      "ruling_takes_effect_at_once",
+      "ruling",
+      """
+        (withdrawn_at is null) = (ruling.id is not distinct from (
+          select ruling_id from decision where decision.sighting_id = ruling.sighting_id
+          order by decision.id desc limit 1))
+        """,
     ),
   ]
 }

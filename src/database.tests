@@ -27,6 +27,8 @@ fn with_history(scene: fn()) {
   })
 }
 
+const stands_and_follows = "decision_stands_and_follows_its_ruling"
+
 // Sends the statements in one transaction. Returns "saved", or the name of the rule or constraint
 // that refused them, so that one check can't hide the loss of another.
 fn outcome(statements: [sql.Statement]) -> Text {
@@ -85,8 +87,8 @@ test "an admission is saved only with one rule or approval that covers it" {
 
     // Another sighting's approval, a withdrawn one, and a denial
     expect record(1, "trusted", "admitted", none, 3) == "decision_sighting_id_ruling_id_fkey"
-    expect record(2, "untrusted", "admitted", none, 1) == "decision_has_a_ruling_in_force"
-    expect record(2, "untrusted", "admitted", none, 2) == "decision_has_a_ruling_in_force"
+    expect record(2, "untrusted", "admitted", none, 1) == stands_and_follows
+    expect record(2, "untrusted", "admitted", none, 2) == stands_and_follows
   })
 }
 
@@ -120,24 +122,66 @@ test "a sighting can only stand by its latest decision" {
   with_history(() => {
     // Decision 4 admitted sighting 2, by the approval that has since been withdrawn.
     expect outcome(["update sighting set decision_id = 4, status = 'admitted' where id = 2"])
-      == "sighting_has_its_latest_decision"
+      == "sighting_never_goes_back"
 
     // Decision 1 admitted sighting 1, by a rule that now goes.
     expect outcome(["update rule set removed_by = added_by, removed_at = now() where id = 1"])
       == "saved"
-    expect outcome([add_decision(1, "trusted", "waiting", none, none)])
-      == "sighting_has_its_latest_decision"
+    expect outcome([add_decision(1, "trusted", "waiting", none, none)]) == stands_and_follows
     expect record(1, "trusted", "waiting", none, none) == "saved"
     expect outcome(["update sighting set decision_id = 1, status = 'admitted' where id = 1"])
-      == "sighting_has_its_latest_decision"
+      == "sighting_never_goes_back"
+
+    // Nor can a decision be slipped in behind the standing one.
+    backdated: sql.Statement =
+      "insert into decision (id, sighting_id, trust, status) values (0, 1, 'trusted', 'waiting')"
+    expect outcome([backdated]) == stands_and_follows
 
     // With no decision, it would be missing from both the queue and its agent's polls.
     expect outcome(["update sighting set decision_id = null where id = 1"])
-      == "sighting_has_its_latest_decision"
-    undecided: sql.Statement = """
-      insert into sighting (workstation_id, port, class, vendor, model, serial)
-      values (1, 'side', 'hub', 7, 9, 'S1')
+      == "sighting_never_goes_back"
+  })
+}
+
+test "no rule admits a device that has a ruling in force" {
+  with_history(() => {
+    // Rule 3 covers the drive that's denied, and rule 4 the camera that's approved.
+    add_rules: sql.Statement = """
+      insert into rule (trust, class, added_by)
+      select 'untrusted'::trust, 'storage', added_by from rule where id = 1
+      union all select 'trusted', 'camera', added_by from rule where id = 1
       """
-    expect outcome([undecided]) == "sighting_has_its_latest_decision"
+    expect outcome([add_rules]) == "saved"
+
+    expect record(2, "untrusted", "admitted", 3, none) == stands_and_follows
+    expect record(2, "untrusted", "waiting", none, none) == stands_and_follows
+    expect record(3, "trusted", "admitted", 4, none) == stands_and_follows
+
+    // Auditors would see this admission, though it never stands.
+    admit = add_decision(2, "untrusted", "admitted", 3, none)
+    deny = add_decision(2, "untrusted", "denied", none, 2)
+    expect outcome([admit, deny, stand_by_latest(2)]) == stands_and_follows
+
+    expect outcome([withdraw(2), admit, stand_by_latest(2)]) == "saved"
+  })
+}
+
+fn withdraw(ruling_id: Int) -> sql.Statement {
+  "update ruling set withdrawn_by = made_by, withdrawn_at = now() where id = {ruling_id}"
+}
+
+test "a ruling or its withdrawal is saved only with the decision that it leads to" {
+  with_history(() => {
+    expect outcome([withdraw(3)]) == "ruling_takes_effect_at_once"
+    wait_again = add_decision(3, "trusted", "waiting", none, none)
+    expect outcome([withdraw(3), wait_again, stand_by_latest(3)]) == "saved"
+
+    deny_the_admitted: sql.Statement = """
+      insert into ruling (id, sighting_id, verdict, made_by)
+      select 9, 1, 'denied', made_by from ruling where id = 2
+      """
+    expect outcome([deny_the_admitted]) == "ruling_takes_effect_at_once"
+    denied = add_decision(1, "trusted", "denied", none, 9)
+    expect outcome([deny_the_admitted, denied, stand_by_latest(1)]) == "saved"
   })
 }
