@@ -1,6 +1,9 @@
 import tasks
 import server/scenarios
-import ./lab { new_agent, new_workstation, plug_in, polled_status, with_lab }
+import server/test_db
+import ./lab {
+  device_json, new_agent, new_workstation, plug_in, polled_status, send_report, with_lab,
+}
 
 with scenarios
 
@@ -54,6 +57,35 @@ test "an agent has neither the trust nor the sightings of another workstation" {
     expect other.get("/agent/sightings").int_at("items.size") == 0
     expect plug_in(other, "front").text_at("status") == "waiting"
     expect bench.agent.get("/agent/sightings").int_at("items.size") == 1
+  })
+}
+
+test "a device is stored and shown just as it was reported" {
+  with_lab(bench => {
+    device = device_json("hub", vendor: 4_000_000_001, model: 2, serial: " aB ")
+    reported = send_report(bench.agent, "front", device)
+
+    // The replies alone wouldn't show a swap on the way in that's undone on the way out.
+    expect test_db.rows("select port, class, vendor, model, serial from sighting")
+      == [["front", "hub", "4000000001", "2", " aB "]]
+
+    id = reported.int_at("id")
+    for (reply, at) in [
+      (reported, ""),
+      (bench.agent.get("/agent/sightings/{id}"), ""),
+      (bench.agent.get("/agent/sightings"), "items.0."),
+      (bench.olga.get("/queue"), "items.0."),
+      (bench.olga.post("/queue/{id}/approve", ""), ""),
+      (bench.olga.get("/decisions?serial=%20aB%20"), "items.0."),
+      (bench.olga.get("/decisions/{reported.int_at("decision_id")}"), "decision."),
+    ] {
+      expect reply.json_at("{at}device") == device
+      expect reply.text_at("{at}port") == "front" and reply.text_at("{at}workstation") == "bench"
+    }
+
+    for other in ["aB", "%20ab%20"] {
+      expect bench.olga.get("/decisions?serial={other}").int_at("items.size") == 0
+    }
   })
 }
 

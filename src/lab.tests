@@ -38,10 +38,28 @@ pub fn new_agent(admin: TestClient, workstation_id: Int) -> TestClient {
   as_user("agent {workstation_id}").with_header("authorization", "Bearer {key}")
 }
 
+// A device as the API spells it. This doesn't use the server's Device, which could share a slip.
+pub fn device_json(
+  class: Str = "storage",
+  vendor: Int = 7,
+  model: Int = 9,
+  serial: Str = "S1",
+) -> Text {
+  json.object()
+    .put("class", class)
+    .put("vendor", vendor)
+    .put("model", model)
+    .put("serial", serial)
+    .finish()
+}
+
+pub fn send_report(agent: TestClient, port: Str, device: Str) -> Reply {
+  agent.post("/agent/reports", "\{\"port\":{json.quote(port)},\"device\":{device}\}")
+}
+
 // Has an agent report a device, which is a certain drive unless the caller says otherwise.
 pub fn plug_in(agent: TestClient, port: Str, class: Str = "storage", serial: Str = "S1") -> Reply {
-  device = json.object().put("class", class).put("vendor", 7).put("model", 9).put("serial", serial)
-  agent.post("/agent/reports", json.object().put("port", port).object("device", device).finish())
+  send_report(agent, port, device_json(class, serial: serial))
 }
 
 pub fn polled_status(agent: TestClient, sighting_id: Int) -> Text {

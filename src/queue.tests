@@ -1,6 +1,9 @@
 import tasks
 import server/scenarios
-import ./lab { add_person, new_agent, new_workstation, plug_in, polled_status, with_lab }
+import ./lab {
+  add_person, device_json, new_agent, new_workstation, plug_in, polled_status, send_report,
+  with_lab,
+}
 
 with scenarios
 
@@ -31,6 +34,36 @@ test "an approval admits the device on its port, and nowhere else" {
 
     bench.rate_port("front", "untrusted")
     expect plug_in(bench.agent, "front").int_at("ruling_id") == ruling_id
+  })
+}
+
+test "a ruling covers no device that differs in the least" {
+  serial = "Sé 1"
+  var lookalikes: List<Text> = [
+    device_json(class: "storage2", serial: serial),
+    device_json(vendor: 8, serial: serial),
+    device_json(model: 8, serial: serial),
+    device_json(vendor: 9, model: 7, serial: serial),
+    device_json(vendor: 7 + (1 << 16), serial: serial),
+    device_json(model: 9 + (1 << 31), serial: serial),
+  ]
+
+  spellings: List<Str> = ["sé 1", "SÉ 1", "Se 1", "Se\u{301} 1", "Sé 01", "Sé 10", "Sé", "S%"]
+  spacings: List<Str> = [" Sé 1", "Sé 1 ", "Sé  1", "Sé1", "Sé\t1", "Sé 1\n"]
+  for other in spellings + spacings { lookalikes.push(device_json(serial: other)) }
+
+  (action, status) = each(("approve", "admitted"), ("deny", "denied"))
+  with_lab(bench => {
+    id = plug_in(bench.agent, "front", serial: serial).int_at("id")
+    expect bench.olga.post("/queue/{id}/{action}", "").text_at("status") == status
+
+    for device in lookalikes {
+      reply = send_report(bench.agent, "front", device)
+      expect reply.text_at("status") == "waiting" and reply.json_at("device") == device
+    }
+
+    expect bench.olga.get("/queue").int_at("items.size") == lookalikes.size
+    expect plug_in(bench.agent, "front", serial: serial).text_at("status") == status
   })
 }
 
