@@ -1,0 +1,351 @@
+// Compares the whole server with a plain model. That's written from SPEC.md and NOTES.md, in a
+// world so small that steps often meet, and it shares no code or types with the server.
+import json { Json }
+import server/scenarios { Reply, TestClient, kill, start }
+import ./lab {
+  add_person, device_json, new_agent, new_workstation, send_report, signed_in, with_server,
+}
+
+with scenarios
+
+// ## The world
+
+type Level = untrusted | limited | trusted
+type Class = storage | camera
+type Admin = root | ada
+type Operator = olga | otto
+
+// Each differs from the drive in one way.
+table Gadget   | class: Class | vendor: Int | model: Int | serial: Str {
+  drive        | :storage     | 7           | 9          | "S1"
+  camera       | :camera      | 7           | 9          | "S1"
+  other_vendor | :storage     | 8           | 9          | "S1"
+  other_model  | :storage     | 7           | 8          | "S1"
+  swapped      | :storage     | 9           | 7          | "S1"
+  lower_case   | :storage     | 7           | 9          | "s1"
+  padded       | :storage     | 7           | 9          | "S1 "
+}
+
+table Socket   | workstation: Str | port: Str {
+  first_front  | "first"          | "front"
+  first_back   | "first"          | "back"
+  second_front | "second"         | "front"
+}
+
+data Plug { socket: Socket, gadget: Gadget }
+
+type Step =
+  | report(Plug)
+  | report_all_again
+  | report_and_rule(Plug, Operator, is_approval: Bool)
+  | rule_on_oldest_waiting(Operator, is_approval: Bool)
+  | withdraw_oldest(Operator)
+  | toggle_class(Admin, Level, Class)
+  | rate(Admin, Socket, Level)
+  | restart
+
+type Steps = List<Step> where it.size <= 24
+
+// ## What replies show, apart from times
+
+data Device is Json { class: Text, vendor: Int, model: Int, serial: Text }
+
+data Sighting is Json {
+  id: Int,
+  workstation: Text,
+  port: Text,
+  device: Device,
+  trust: Text,
+  status: Text,
+  decision_id: Int,
+  rule_id: Int?,
+  ruling_id: Int?,
+}
+
+data Decision is Json {
+  id: Int,
+  sighting_id: Int,
+  workstation: Text,
+  port: Text,
+  device: Device,
+  trust: Text,
+  trust_set_by: Text?,
+  status: Text,
+  rule_id: Int?,
+  ruling_id: Int?,
+}
+
+data Rule is Json { id: Int, trust: Text, class: Text, added_by: Text, removed_by: Text? }
+data Ruling is Json { id: Int, verdict: Text, made_by: Text, withdrawn_by: Text? }
+data Explanation is Json { decision: Decision, rule: Rule?, ruling: Ruling? }
+data Page<T> { items: List<T>, next: Text? }
+
+Page<T: Json> is Json
+
+// ## The model
+
+data Model {
+  ratings: Map<Socket, (Level, Admin)> = Map(),
+  rules: Map<Int, Rule> = Map(),
+  rules_in_force: Map<(Level, Class), Int> = Map(),
+  rulings: Map<Int, Ruling> = Map(),
+  rulings_in_force: Map<Plug, Int> = Map(),
+  sightings: Map<Plug, Sighting> = Map(),
+  decisions: List<Decision> = [],
+}
+
+// Decides about the plug, and expects `reply` to show that. Only new ids come from the server.
+fn Model.expect_decision(edit self, plug: Plug, reply: Reply) {
+  Plug { socket, gadget } = plug
+  rating = @ratings.get(socket)
+  level = rating.map(given => given.0) else :untrusted
+  ruling_id = @rulings_in_force.get(plug)
+  rule_id = if ruling_id is none { @rules_in_force.get((level, gadget.class)) } else { none }
+  status: Text = match ruling_id {
+    some(id) => if @rulings[id].verdict == "approved" { "admitted" } else { "denied" }
+    none => if rule_id is none { "waiting" } else { "admitted" }
+  }
+
+  decision = Decision {
+    id: reply.int_at("decision_id"),
+    sighting_id: @sightings.get(plug)?.id else reply.int_at("id"),
+    workstation: socket.workstation,
+    port: socket.port,
+    device: Device {
+      class: gadget.class.name,
+      vendor: gadget.vendor,
+      model: gadget.model,
+      serial: gadget.serial,
+    },
+    trust: level.name,
+    trust_set_by: rating.map(given => "{given.1.name}"),
+    status,
+    rule_id,
+    ruling_id,
+  }
+
+  expect json.decode<Sighting>(reply.body) == decision.as_standing()
+  @sightings[plug] = decision.as_standing()
+  @decisions.push(decision)
+}
+
+fn Decision.as_standing(self) -> Sighting {
+  Sighting {
+    id: @sighting_id,
+    workstation: @workstation,
+    port: @port,
+    device: @device,
+    trust: @trust,
+    status: @status,
+    decision_id: @id,
+    rule_id: @rule_id,
+    ruling_id: @ruling_id,
+  }
+}
+
+// ## Taking a step on both
+
+data Run {
+  people: Map<Text, TestClient> = Map(),
+  workstation_ids: Map<Text, Int> = Map(),
+  agents: Map<Text, TestClient> = Map(),
+  model: Model = Model {},
+}
+
+fn Run.new() -> Run {
+  var run = Run {}
+  root = signed_in("root")
+  for (name, role) in [
+    ("ada", "admin"),
+    ("olga", "operator"),
+    ("otto", "operator"),
+    ("audrey", "auditor"),
+  ] {
+    run.people[name] = add_person(root, name, role).1
+  }
+
+  for name in ["first", "second"] {
+    run.workstation_ids[name] = new_workstation(root, name)
+    run.agents[name] = new_agent(root, run.workstation_ids[name])
+  }
+
+  run.people["root"] = root
+  run
+}
+
+fn Run.take_step(edit self, step: Step) {
+  match step {
+    :report(plug) => @report(plug)
+    :report_all_again => for plug in @model.sightings.keys() { @report(plug) }
+    :report_and_rule(plug, operator, is_approval) => {
+      @report(plug)
+      @rule_on(plug, operator, is_approval)
+    }
+    :rule_on_oldest_waiting(operator, is_approval) => {
+      waiting = @model.sightings.keys().filter(plug => @model.sightings[plug].status == "waiting")
+      if waiting.first() is some(plug) { @rule_on(plug, operator, is_approval) }
+    }
+    :withdraw_oldest(operator) => {
+      if @model.rulings_in_force.keys().first() is some(plug) { @withdraw(plug, operator) }
+    }
+    :toggle_class(admin, level, class) => @toggle_class(admin, level, class)
+    :rate(admin, socket, level) => {
+      path = "/workstations/{@workstation_ids[socket.workstation]}/ports/{socket.port}"
+      body = json.object().put("trust", level.name).finish()
+      expect @people[admin.name].put(path, body).status() == 204
+      @model.ratings[socket] = (level, admin)
+    }
+    :restart => {
+      kill()
+      start([])
+    }
+  }
+}
+
+fn Run.report(edit self, plug: Plug) {
+  Plug { socket, gadget } = plug
+  device = device_json(gadget.class.name, gadget.vendor, gadget.model, gadget.serial)
+  @model.expect_decision(plug, send_report(@agents[socket.workstation], socket.port, device))
+}
+
+fn Run.rule_on(edit self, plug: Plug, operator: Operator, is_approval: Bool) {
+  sighting = @model.sightings[plug]
+  (action, verdict) = if is_approval { ("approve", "approved") } else { ("deny", "denied") }
+  reply = @people[operator.name].post("/queue/{sighting.id}/{action}", "")
+  expect reply.status() == if sighting.status == "waiting" { 200 } else { 409 }
+  if sighting.status != "waiting" { return }
+
+  id = reply.int_at("ruling_id")
+  expect not @model.rulings.has(id)
+  @model.rulings[id] = Ruling { id, verdict, made_by: operator.name, withdrawn_by: none }
+  @model.rulings_in_force[plug] = id
+  @model.expect_decision(plug, reply)
+}
+
+fn Run.withdraw(edit self, plug: Plug, operator: Operator) {
+  id = @model.rulings_in_force[plug]
+  @model.rulings_in_force.retain((_, other) => other != id)
+  @model.rulings[id].withdrawn_by = "{operator.name}"
+  @model.expect_decision(plug, @people[operator.name].post("/rulings/{id}/withdraw", ""))
+}
+
+fn Run.toggle_class(edit self, admin: Admin, level: Level, class: Class) {
+  path = "/allowlists/{level.name}/{class.name}"
+  if @model.rules_in_force.swap_remove((level, class)) is some(id) {
+    expect @people[admin.name].delete(path).status() == 204
+    @model.rules[id].removed_by = "{admin.name}"
+    return
+  }
+
+  expect @people[admin.name].put(path, "").status() == 204
+  [added] = listed<Rule>(@people["audrey"], "/allowlists/{level.name}")
+      .filter(rule => not @model.rules.has(rule.id))
+    else panic("the allowlist should have one new rule")
+  id = added.id
+  @model.rules[id] = Rule {
+    id,
+    trust: level.name,
+    class: class.name,
+    added_by: admin.name,
+    removed_by: none,
+  }
+
+  @model.rules_in_force[(level, class)] = id
+}
+
+// ## Comparing them
+
+// Reads every page of a list.
+fn listed<T: Json + Owned>(client: TestClient, path: Str) -> List<T> {
+  var items = List<T>(), after = ""
+  loop {
+    Page { items: more, next } = json.decode<Page<T>>(client.get("{path}?after={after}").body)
+    items.append(more)
+    after = next else return items
+  }
+}
+
+fn Run.expect_same_sightings(self) {
+  sightings = @model.sightings.values()
+  expect listed<Sighting>(@people["audrey"], "/queue")
+    == sightings.filter(one => one.status == "waiting")
+  for name, agent in @agents {
+    own = sightings.filter(one => one.workstation == name)
+    expect listed<Sighting>(agent, "/agent/sightings") == own
+    for one in own {
+      expect json.decode<Sighting>(agent.get("/agent/sightings/{one.id}").body) == one
+    }
+  }
+}
+
+fn Run.expect_same_history(self) {
+  auditor = @people["audrey"]
+  for level in Level.all {
+    expect listed<Rule>(auditor, "/allowlists/{level.name}")
+      == @model.rules.values().filter(rule => rule.trust == level.name and rule.removed_by is none)
+  }
+
+  expect listed<Decision>(auditor, "/decisions") == @model.decisions.reversed()
+  for decision in @model.decisions {
+    expect json.decode<Explanation>(auditor.get("/decisions/{decision.id}").body) == Explanation {
+      decision,
+      rule: decision.rule_id.map(id => @model.rules[id]),
+      ruling: decision.ruling_id.map(id => @model.rulings[id]),
+    }
+  }
+}
+
+fn expect_agreement(steps: [Step]) {
+  with_server(() => {
+    var run = Run()
+    for step in steps {
+      run.take_step(step)
+      run.expect_same_sightings()
+    }
+
+    // However the steps fell, each ruling now meets every lookalike and every other port.
+    for socket in Socket.all {
+      for gadget in Gadget.all { run.report(Plug { socket, gadget }) }
+    }
+
+    run.expect_same_sightings()
+    run.expect_same_history()
+  })
+}
+
+test "the server agrees with a plain model" (steps: Steps) {
+  set_time_limit(5m)
+  expect_agreement(steps)
+}
+
+// Generated steps are seldom this long a story. Each person undoes what another did.
+test "the server agrees with the model as rules and rulings are replaced" {
+  set_time_limit(2m)
+  drive = Plug { socket: :first_front, gadget: :drive }
+  camera = Plug { socket: :first_back, gadget: :camera }
+  expect_agreement([
+    :rate(:root, :first_front, :trusted),
+    :rate(:ada, :first_back, :limited),
+    :report(drive),
+    :report(camera),
+    :toggle_class(:root, :trusted, :storage),
+    :toggle_class(:ada, :limited, :storage),
+    :toggle_class(:ada, :limited, :camera),
+    :rule_on_oldest_waiting(:olga, is_approval: true),
+    :rule_on_oldest_waiting(:otto, is_approval: false),
+    :report_all_again,
+    :withdraw_oldest(:otto),
+    :withdraw_oldest(:olga),
+    :report_and_rule(camera, :olga, is_approval: false),
+    :toggle_class(:ada, :trusted, :storage),
+    :restart,
+    :report_all_again,
+    :toggle_class(:ada, :trusted, :storage),
+    :report(drive),
+    :rate(:ada, :first_front, :limited),
+    :report(drive),
+    :toggle_class(:root, :limited, :storage),
+    :report_and_rule(drive, :otto, is_approval: true),
+    :rate(:root, :second_front, :trusted),
+  ])
+}
