@@ -73,6 +73,9 @@ pub fn decide(
   claim (result.status() == :admitted) == ((is_allowed or is_approved) and not is_denied)
   claim (result.status() == :denied) == is_denied
 
+  // If it has both an approval and a rule, its admission names the approval.
+  claim (result is :approved(_)) == (is_approved and not is_denied)
+
   // What a decision names is in force, and is about this device.
   claim match result {
     :allowlisted(id) => rules.has(Rule { id, trust, class: device.class })
@@ -108,18 +111,39 @@ spec fn has_ruling(rulings: [Ruling], device: Device, port: Port, verdict: Verdi
   }
 }
 
-// Whatever was approved on other ports, a device that's moved is treated as a stranger.
+// Whatever is ruled on other ports, before or after the rulings that there are, changes nothing
+// here. So a device that's moved is treated as a stranger.
 pub proof fn approvals_stay_on_their_port(
   device: Device,
   port: Port,
   trust: Trust,
   rules: [Rule],
-  elsewhere: [Ruling],
+  rulings: [Ruling],
+  with_others: [Ruling],
 ) {
-  require every ruling in elsewhere { ruling.port != port }
+  require every ruling in rulings { with_others.has(ruling) }
+  require every ruling in with_others { rulings.has(ruling) or ruling.port != port }
 
-  claim decide(device, port, trust, rules, elsewhere).status()
-    == decide(device, port, trust, rules, []).status()
+  claim decide(device, port, trust, rules, with_others).status()
+    == decide(device, port, trust, rules, rulings).status()
+}
+
+// One approval never lets in two devices, or one device on two ports.
+pub proof fn an_approval_admits_once(
+  first: (Device, Port, Trust),
+  second: (Device, Port, Trust),
+  rules: [Rule],
+  rulings: [Ruling],
+  id: Int,
+) {
+  require every a in rulings {
+    every b in rulings { a.id != b.id or a == b }
+  }
+
+  claim if decide(first.0, first.1, first.2, rules, rulings) == :approved(id)
+      and decide(second.0, second.1, second.2, rules, rulings) == :approved(id) {
+    first.0 == second.0 and first.1 == second.1
+  }
 }
 
 // Once its class is off the allowlist, a device that a rule admitted goes back to the queue.
