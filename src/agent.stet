@@ -33,6 +33,8 @@ data Report is Json { port: Name, device: Device }
 
 // Each report is decided afresh, which is how an admission ends once its rule has gone.
 fn report(caller: SignedIn<Text>, sent: Report) -> Standing {
+  claim if succeeds { decisions.decide_again returned result }
+
   agent = access.agent(caller)
   rate.enforce(reports, "{agent.workstation_id}")
   db.transaction(tx => {

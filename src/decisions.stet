@@ -46,6 +46,23 @@ fn trust_of(edit tx: Tx, port: Port) -> PortTrust {
 
 // Decides about one of `sightings` by what's in force now, and makes that its standing decision.
 pub fn decide_again(edit tx: Tx, sightings: Writable<Sightings>, sighting: Sighting) -> Standing {
+  // The decision function is asked about this sighting, with what this call has just read.
+  claim before admission.decide(device, port, trust, rules, rulings) {
+    device == sighting.device
+      and port == sighting.port
+      and (last trust_of(_, sighting.port) returned found and found.trust == trust)
+      and (last Tx.all<Rule> returned found_rules and found_rules == rules)
+      and (last Tx.all<Ruling> returned found_rulings and found_rulings == rulings)
+  }
+
+  // What's saved is its answer, and no call succeeds without saving one.
+  claim before save(_, _, id, _, outcome) {
+    id == sighting.id
+      and (last admission.decide returned decision and outcome == Outcome.of(decision))
+  }
+
+  claim if succeeds { save returned _ }
+
   port_trust = trust_of(edit tx, sighting.port)
   rules = tx.all<Rule>(
     "select * from {access.rules()} where class = {sighting.device.class} and removed_at is null"
@@ -57,19 +74,27 @@ pub fn decide_again(edit tx: Tx, sightings: Writable<Sightings>, sighting: Sight
     """)
 
   decision = admission.decide(sighting.device, sighting.port, port_trust.trust, rules, rulings)
-  outcome = Outcome.of(decision)
+  save(edit tx, sightings, sighting.id, port_trust, Outcome.of(decision))
+  row.required(tx.find<Standing>(standings(sightings.read_only()), sighting.id))
+}
+
+fn save(
+  edit tx: Tx,
+  sightings: Writable<Sightings>,
+  sighting_id: Int,
+  port_trust: PortTrust,
+  outcome: Outcome,
+) {
   decision_id = row.required(tx.execute_one<Int>("""
     insert into {access.decisions_to_add()} (sighting_id, status, rule_id, ruling_id, trust, trust_set_by)
-    values ({sighting.id}, {outcome.status}, {outcome.rule_id}, {outcome.ruling_id},
+    values ({sighting_id}, {outcome.status}, {outcome.rule_id}, {outcome.ruling_id},
       {port_trust.trust}, {port_trust.trust_set_by})
     returning id
     """))
   tx.must_change("""
     update {sightings} set decision_id = {decision_id}, status = {outcome.status}
-    where id = {sighting.id}
+    where id = {sighting_id}
     """)
-
-  row.required(tx.find<Standing>(standings(sightings.read_only()), sighting.id))
 }
 
 // A sighting with its standing decision. `trust` is its port's level when that was made.

@@ -15,10 +15,20 @@ import ./agent_keys
 import ./allowlists
 import ./audit
 import ./database
+import ./decisions
 import ./queue
 import ./workstations
 
+// No route saves a decision in any other way, so the claims of decide_again cover them all.
+claim never uses access.decisions_to_add except [decisions.save]
+claim never uses decisions.save except [decisions.decide_again]
+
 fn add_routes(edit router: http.Router<Text>) {
+  // Only these two answer a caller who has no session or key.
+  claim before http.Router.adds(_, route, _) {
+    route.entry is :credential or route.text == "POST /login" or route.text == "GET /healthz"
+  }
+
   // A stored reply could repeat an admission that has since been revoked, so none is ever replayed.
   router.ignore_idempotency_keys()
 
