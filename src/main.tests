@@ -33,6 +33,63 @@ test "reports that race with a removal are answered, and none is admitted after 
   })
 }
 
+test "a report that races with a withdrawal or a loss of trust leaves no admission behind" {
+  is_approved = each(true, false)
+  with_lab(bench => {
+    if not is_approved { _ = bench.allow("trusted", "storage") }
+    id = plug_in(bench.agent, "front").int_at("id")
+    if is_approved { _ = bench.olga.post("/queue/{id}/approve", "") }
+    expect polled_status(bench.agent, id) == "admitted"
+
+    simulate(only: [], () => {
+      _ = tasks.map_index(3, i => if i > 0 {
+        expect plug_in(bench.agent, "front").status() == 200
+      } else if is_approved {
+        expect bench.olga.post("/rulings/1/withdraw", "").text_at("status") == "waiting"
+      } else {
+        bench.rate_port("front", "limited")
+        expect plug_in(bench.agent, "front").text_at("status") == "waiting"
+      })
+    })
+
+    latest = bench.olga.get("/decisions").int_at("items.0.id")
+    expect bench.agent.get("/agent/sightings/{id}").int_at("decision_id") == latest
+    expect polled_status(bench.agent, id) == "waiting"
+  })
+}
+
+test "whatever fails, an agent isn't told of an admission whose rule has gone" {
+  set_time_limit(5m)
+  with_lab(bench => {
+    _ = bench.allow("trusted", "storage")
+    id = plug_in(bench.agent, "front").int_at("id")
+    _ = bench.root.delete("/allowlists/trusted/storage")
+    reply = simulate(() => plug_in(bench.agent, "front"))
+    expect not reply.body.contains("admitted")
+
+    // A report that was lost leaves the earlier decision standing.
+    is_saved = polled_status(bench.agent, id) == "waiting"
+    if reply.end is :status(200) { expect is_saved }
+    expect bench.olga.get("/decisions?status=admitted").int_at("items.size") == 1
+    expect plug_in(bench.agent, "front").text_at("status") == "waiting"
+  })
+}
+
+test "whatever fails, a withdrawal is saved whole with its decision, or not at all" {
+  set_time_limit(5m)
+  with_lab(bench => {
+    id = plug_in(bench.agent, "front").int_at("id")
+    path = "/rulings/{bench.olga.post("/queue/{id}/approve", "").int_at("ruling_id")}/withdraw"
+    reply = simulate(() => bench.olga.post(path, ""))
+    is_saved = polled_status(bench.agent, id) == "waiting"
+    if reply.end is :status(200) { expect is_saved }
+
+    expect bench.olga.post(path, "").status() == if is_saved { 409 } else { 200 }
+    expect polled_status(bench.agent, id) == "waiting"
+    expect bench.olga.get("/decisions").int_at("items.size") == 3
+  })
+}
+
 test "whatever fails, an approval is saved whole with its decision, or not at all" {
   set_time_limit(5m)
   with_lab(bench => {
