@@ -1,5 +1,5 @@
 import tasks
-import server/scenarios { as_user }
+import server/scenarios { as_user, start, wait }
 import ./lab { add_person, signed_in, try_login, password_of, with_server }
 
 with scenarios
@@ -24,6 +24,34 @@ test "logging out or changing the password ends a session" {
     expect second.get("/accounts").status() == 401
     expect as_user("root").with_login(changed).get("/accounts").status() == 200
     expect try_login("root", "a newer password").status() == 200
+  })
+}
+
+test "a session lasts 12 hours, however much it's used" {
+  with_server(() => {
+    root = signed_in("root")
+    for pause in [6h, 5h + 59m] {
+      wait(pause)
+      expect root.get("/accounts").status() == 200
+    }
+
+    wait(2m)
+    expect root.get("/accounts").status() == 401
+  })
+}
+
+test "a restart adds an admin with a new name, and gives no power to one that's taken" {
+  with_server(() => {
+    root = signed_in("root")
+    (_, audrey) = add_person(root, "audrey", "auditor")
+    for name in ["root", "audrey", "ada"] {
+      start(["ADMIN_NAME={name}", "ADMIN_PASSWORD={password_of("ada")}"])
+    }
+
+    expect try_login("root", password_of("ada")).status() == 401
+    expect try_login("audrey", password_of("ada")).status() == 401
+    expect audrey.post("/workstations", `{"name":"bench"}`).status() == 403
+    expect signed_in("ada").post("/workstations", `{"name":"bench"}`).status() == 201
   })
 }
 
@@ -62,5 +90,23 @@ test "when two admins shut each other out at once, one is left" {
 
     expect statuses.count(status => status == 204) == 1
     expect [root, ada].count(admin => admin.get("/accounts").status() == 200) == 1
+  })
+}
+
+test "when two admins demote each other at once, one is left" {
+  with_server(() => {
+    root = signed_in("root")
+    (ada_id, ada) = add_person(root, "ada", "admin")
+    calls = [(root, ada_id), (ada, root.get("/accounts").text_at("0.id"))]
+    statuses = simulate(only: [], () => {
+      tasks.map_index(
+        2,
+        i => calls[i].0.put("/accounts/{calls[i].1}/role", `{"role":"auditor"}`).status(),
+      )
+    })
+
+    expect statuses.count(status => status == 204) == 1
+    listed = signed_in("root").get("/accounts")
+    expect [0, 1].count(i => listed.text_at("{i}.role") == "admin") == 1
   })
 }

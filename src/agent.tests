@@ -125,6 +125,7 @@ test "a workstation that floods the server is slowed, and no other is" {
     other = new_agent(bench.root, new_workstation(bench.root, "other"))
     statuses = List.filled_by(700, _ => plug_in(bench.agent, "front").status())
     expect statuses[..600].all(status => status == 200) and statuses.has(429)
+    expect test_db.rows("select id from decision").size == statuses.count(status => status == 200)
     expect plug_in(other, "front").status() == 200
     expect bench.agent.get("/agent/sightings").status() == 200
   })

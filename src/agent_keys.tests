@@ -1,5 +1,6 @@
 import server/scenarios { anonymous }
-import ./lab { add_person, new_agent, new_workstation, signed_in, with_server }
+import server/test_db
+import ./lab { add_person, new_agent, new_workstation, plug_in, signed_in, with_server }
 
 with scenarios
 
@@ -32,5 +33,27 @@ test "a key needs an admin's password, and opens the agent's routes alone" {
 
     expect new_agent(root, id).get("/workstations").status() == 401
     expect root.get("/agent").status() == 401 and anonymous().get("/agent").status() == 401
+  })
+}
+
+test "a key outlasts its admin's account" {
+  with_server(() => {
+    root = signed_in("root")
+    (ada_id, ada) = add_person(root, "ada", "admin")
+    agent = new_agent(ada, new_workstation(ada, "one"))
+    expect root.post("/accounts/{ada_id}/disable", "").status() == 204
+    expect plug_in(agent, "front").status() == 200
+  })
+}
+
+test "a key is shown once, and isn't stored" {
+  with_server(() => {
+    root = signed_in("root")
+    path = "/workstations/{new_workstation(root, "one")}/keys"
+    key = root.post(path, `{"label":"agent","password":"the password of root"}`).text_at("key")
+    secret = key.last_bytes(20)
+    expect root.get(path).int_at("size") == 1 and not root.get(path).contains(secret)
+    expect test_db.rows("select st_key::text from st_key") is [[some(stored)]]
+      and not stored.contains(secret)
   })
 }

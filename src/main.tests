@@ -2,8 +2,9 @@
 import tasks
 import server/access_test { Customer }
 import server/request_search
-import server/scenarios
+import server/scenarios { anonymous }
 import server/test_db
+import server/two_worlds
 import ./lab {
   add_person, new_agent, new_workstation, plug_in, polled_status, signed_in, with_lab, with_server,
 }
@@ -130,6 +131,9 @@ fn set_up_team(name: Str) -> Customer {
     people: [admin, operator, auditor, agent],
     never_changes: [
       ([auditor, agent], "select * from ruling"),
+      ([auditor], "select * from sighting"),
+      ([auditor], "select * from decision"),
+      ([operator, auditor, agent], "select * from workstation"),
       ([operator, auditor, agent], "select * from rule"),
       ([operator, auditor, agent], "select * from port"),
       ([operator, auditor, agent], "select id, role, disabled from st_member"),
@@ -139,6 +143,9 @@ fn set_up_team(name: Str) -> Customer {
       (operator, "POST PUT DELETE /* except /login /logout /password /queue/* /rulings/*"),
       (auditor, "POST PUT DELETE /* except /login /logout /password"),
       (agent, "/* except /login /healthz /agent/*"),
+      (operator, "/workstations/:id/keys/*"),
+      (auditor, "/workstations/:id/keys/*"),
+      (admin, "/agent/*"),
     ],
   }
 }
@@ -146,6 +153,25 @@ fn set_up_team(name: Str) -> Customer {
 test "each route refuses the roles that it should" {
   set_time_limit(5m)
   access_test.run(with_server, set_up_team, [:shared("/*")], read_rows: test_db.rows)
+}
+
+test "an agent can't tell what's plugged in at another workstation, or what was decided" {
+  set_time_limit(5m)
+  two_worlds.run(with_server, worlds => {
+    root = signed_in("root")
+    agent = new_agent(root, new_workstation(root, "first"))
+    outsider = new_agent(root, new_workstation(root, "second"))
+
+    // Ids count everyone's rows, so both worlds have as many.
+    _ = worlds.secretly_either(
+      owner: agent,
+      outsiders: [outsider, anonymous()],
+      () => root.post("/queue/{plug_in(agent, "front").int_at("id")}/approve", ""),
+      () => root.post("/queue/{plug_in(agent, "back", "camera", "S2").int_at("id")}/deny", ""),
+    )
+    _ = plug_in(outsider, "front")
+    worlds.also_get(["/agent/sightings/1"])
+  })
 }
 
 test "no request breaks a rule of the database's, or gets a 500" (seed: request_search.Seed) {

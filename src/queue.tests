@@ -108,6 +108,25 @@ test "neither an auditor nor an agent can rule" {
   })
 }
 
+test "an operator who's demoted or disabled can no longer rule" {
+  with_lab(bench => {
+    (otto_id, otto) = add_person(bench.root, "otto", "operator")
+    denied = otto.post("/queue/{plug_in(bench.agent, "back").int_at("id")}/deny", "")
+    id = plug_in(bench.agent, "front").int_at("id")
+    (removal, refusal) = if each(true, false) {
+      (bench.root.put("/accounts/{otto_id}/role", `{"role":"auditor"}`), 403)
+    } else {
+      (bench.root.post("/accounts/{otto_id}/disable", ""), 401)
+    }
+
+    expect removal.status() == 204
+    expect otto.post("/queue/{id}/approve", "").status() == refusal
+    expect otto.post("/rulings/{denied.int_at("ruling_id")}/withdraw", "").status() == refusal
+    expect polled_status(bench.agent, id) == "waiting"
+    expect plug_in(bench.agent, "back").text_at("status") == "denied"
+  })
+}
+
 test "when an approval, a denial and a report come at once, one ruling wins and stands" {
   with_lab(bench => {
     id = plug_in(bench.agent, "front").int_at("id")
