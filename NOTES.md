@@ -17,7 +17,9 @@
 4. Every admission names the one rule or approval that made it, and that record is never changed
    or lost.
 5. Only operators approve or deny, and only administrators change allowlists and trust. An agent
-   speaks for its own workstation alone.
+   speaks for its own workstation alone, and sees no other's devices.
+6. An agent is told the latest decision about a device on a port, and never an earlier one.
+7. While a device is denied on a port, nothing admits it there.
 
 ## Other rules
 - A port is a name on one workstation. It's untrusted until an admin rates it.

@@ -71,14 +71,42 @@ Lists other than accounts and keys come as `items`, up to 100 at a time. Pass a 
 **Proved** of the decision function, for any rules and rulings that it's given:
 - It admits a device exactly when its class is allowed at the port's level or that exact device is
   approved on that exact port, and it hasn't been denied there.
-- Approvals on other ports never get a device admitted.
+- Rulings on other ports make no difference to whether a device is admitted, and one approval never
+  admits two devices, or one device on two ports.
 - A device that a rule admitted goes back to waiting once its class is off that allowlist.
-- An admission names exactly one rule or approval, and that one covers the device.
+- An admission names exactly one rule or approval, and that one covers the device. If it has both,
+  it names the approval.
 
-**Checked by the database on every write:** a decision has its port's trust level, and an admission
-names one rule or approval that's in force and covers it. No decision is changed or deleted, and
-what it names isn't rewritten.
+**Proved** of the server:
+- No report succeeds without being decided afresh, by the trust level, rules and rulings that were
+  read for it.
+- Every decision that it saves is the decision function's answer.
+- Every route but `POST /login` and `GET /healthz` needs a session or a key.
 
-**Only tested:** finding the rules, rulings and trust level for a report, deciding afresh at each
-report, what the replies show, and who may call each route. The tests compare the server with a plain
-model, race callers, inject faults, and run two real copies on one database.
+The proofs stop at the SQL. They don't say that a statement finds or stores the right rows, and they
+trust Stet's server library.
+
+**Checked by the database at each commit,** whatever program writes to it:
+- A new decision has its port's trust level, and an admission names one rule or approval that's in
+  force and covers it.
+- While a device has a ruling on a port, each new decision there follows it. So no rule admits a
+  device that's denied.
+- A ruling or its withdrawal is saved only together with the decision that it leads to.
+- A new decision becomes its sighting's standing one, which can't be moved back to an older one.
+- No decision is changed or deleted. A rule can only be removed and a ruling only withdrawn, and a
+  sighting keeps its device and port.
+
+It doesn't check that a device which is left waiting has no rule, or the roles of the people that a
+record names.
+
+**Only tested:**
+- That a device is stored and shown as it was reported, and told apart from one that differs in any
+  field, even in its serial's case or spacing.
+- Finding the trust level, rules and rulings for a report.
+- What the replies show, including whom auditors are told made each rule, ruling and rating.
+- Which roles may call each route, and the rules on sessions, keys and the rate of reports.
+- That an agent learns nothing of another workstation's devices or decisions, apart from how many
+  there are, which the ids give away.
+
+The tests compare the server's replies and history with a plain model, race callers, inject faults,
+and run two real copies on one database.
