@@ -1,47 +1,12 @@
 #!/usr/bin/env python3
 """Runs two copies of the built server on one database, with the largest report and a busy lab."""
-import json
-import os
-import subprocess
 import time
-import urllib.error
-import urllib.request
 from concurrent.futures import ThreadPoolExecutor
 
-PORTS = [int(os.environ["PORT"]) + i for i in range(2)]
-PASSWORD = "a password for this test"
+from lab import add_agent, call, log_in_admin, running
+
 WORKSTATIONS = 12
 REPORTS_EACH = 40
-
-
-def call(copy, token, method, path, body=None, status=200):
-    headers = {"content-type": "application/json"}
-    if token:
-        headers["authorization"] = f"Bearer {token}"
-    data = None if body is None else json.dumps(body).encode()
-    url = f"http://127.0.0.1:{PORTS[copy % 2]}{path}"
-    try:
-        reply = urllib.request.urlopen(urllib.request.Request(url, data, headers, method=method))
-    except urllib.error.HTTPError as refusal:
-        reply = refusal
-    text = reply.read()
-    assert reply.status == status, (method, path, reply.status, text)
-    return json.loads(text) if text.startswith(b"{") else None
-
-
-def wait_until_up(copy):
-    for _ in range(600):
-        try:
-            return call(copy, None, "GET", "/healthz")
-        except OSError:
-            time.sleep(0.1)
-    raise TimeoutError("the server didn't start")
-
-
-def add_agent(admin, name):
-    workstation = f"/workstations/{call(0, admin, 'POST', '/workstations', {'name': name}, 201)['id']}"
-    call(1, admin, "PUT", f"{workstation}/ports/front", {"trust": "trusted"}, 204)
-    return call(0, admin, "POST", f"{workstation}/keys", {"label": name, "password": PASSWORD}, 201)["key"]
 
 
 def count_items(admin, path):
@@ -87,20 +52,7 @@ def check_busy_lab(admin):
     assert count_items(admin, "/decisions") == earlier + 2 * WORKSTATIONS * REPORTS_EACH
 
 
-def start(port):
-    settings = {"PORT": str(port), "ADMIN_NAME": "root", "ADMIN_PASSWORD": PASSWORD}
-    with open(f"server-{port}.log", "w") as log:
-        return subprocess.Popen([os.environ["PROGRAM"]], env=os.environ | settings, stderr=log)
-
-
-servers = [start(port) for port in PORTS]
-try:
-    wait_until_up(0)
-    wait_until_up(1)
-    token = call(0, None, "POST", "/login", {"name": "root", "password": PASSWORD})["token"]
+with running(copies=2):
+    token = log_in_admin()
     check_largest_report(token)
     check_busy_lab(token)
-finally:
-    for server in servers:
-        server.terminate()
-        server.wait()
