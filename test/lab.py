@@ -63,3 +63,9 @@ def add_agent(admin, name):
     workstation = f"/workstations/{call(0, admin, 'POST', '/workstations', {'name': name}, 201)['id']}"
     call(1, admin, "PUT", f"{workstation}/ports/front", {"trust": "trusted"}, 204)
     return call(0, admin, "POST", f"{workstation}/keys", {"label": name, "password": PASSWORD}, 201)["key"]
+
+
+def sql(statements):
+    """Goes around the server to the script's database, and returns what psql prints."""
+    command = ["psql", os.environ["DATABASE_URL"], "-XqAt", "-v", "ON_ERROR_STOP=1", "-c", statements]
+    return subprocess.run(command, check=True, stdout=subprocess.PIPE, text=True).stdout.strip()
