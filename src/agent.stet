@@ -44,7 +44,7 @@ fn report(caller: SignedIn<Text>, sent: Report) -> Standing {
       values ({agent.workstation_id}, {sent.port},
         {device.class}, {device.vendor}, {device.model}, {device.serial})
       on conflict (workstation_id, port, class, vendor, model, serial)
-      do update set reported_at = now()
+      do update set reported_at = clock_timestamp()
       returning *
       """))
     decisions.decide_again(edit tx, agent.sightings(), sighting)

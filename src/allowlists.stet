@@ -52,7 +52,7 @@ fn add_class(admin: Admin, edit tx: Tx, trust: Trust, class: Name) {
 
 fn remove_class(admin: Admin, edit tx: Tx, trust: Trust, class: Name) {
   tx.must_change("""
-    update {admin.rules()} set removed_by = {admin.caller.id}, removed_at = now()
+    update {admin.rules()} set removed_by = {admin.caller.id}, removed_at = clock_timestamp()
     where trust = {trust} and class = {class} and removed_at is null
     """)
 }

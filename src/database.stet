@@ -208,5 +208,24 @@ pub Migrations is db.Schema {
           order by decision.id desc limit 1))
         """,
     ),
+    // Date every record by clock_timestamp(). now() is when its transaction began, which can be
+    // before a change that it goes on to read. The rules above make a decision take turns with any
+    // change that it depends on, so these times have the order in which things took effect.
+    db.step(
+      "date_rule_when_written",
+      "alter table rule alter added_at set default clock_timestamp()",
+    ).ignorable(),
+    db.step(
+      "date_sighting_when_written",
+      "alter table sighting alter reported_at set default clock_timestamp()",
+    ).ignorable(),
+    db.step(
+      "date_decision_when_written",
+      "alter table decision alter made_at set default clock_timestamp()",
+    ).ignorable(),
+    db.step(
+      "date_ruling_when_written",
+      "alter table ruling alter made_at set default clock_timestamp()",
+    ).ignorable(),
   ]
 }

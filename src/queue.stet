@@ -48,7 +48,8 @@ fn withdraw(operator: Operator, edit tx: Tx, id: Int) -> Standing {
     error.found(tx.one<Int>("select sighting_id from {access.rulings()} where id = {id}"))
   sighting = row.required(tx.find_for_update<Sighting>(operator.sightings(), sighting_id))
   _ = tx.execute_one<Int>("""
-    update {operator.rulings()} set withdrawn_by = {operator.caller.id}, withdrawn_at = now()
+    update {operator.rulings()}
+    set withdrawn_by = {operator.caller.id}, withdrawn_at = clock_timestamp()
     where id = {id} and withdrawn_at is null returning id
     """)
     else fail error.conflict(code: "already_withdrawn")

@@ -56,7 +56,7 @@ fn set_trust(admin: Admin, edit tx: Tx, id: Int, name: Name, change: TrustChange
   check_exists(edit tx, id)
   tx.execute("""
     insert into {admin.ports()} (workstation_id, name, trust, set_by, set_at)
-    values ({id}, {name}, {change.trust}, {admin.caller.id}, now())
+    values ({id}, {name}, {change.trust}, {admin.caller.id}, clock_timestamp())
     on conflict (workstation_id, name)
     do update set trust = excluded.trust, set_by = excluded.set_by, set_at = excluded.set_at
     """)
