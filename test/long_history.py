@@ -1,9 +1,11 @@
 #!/usr/bin/env python3
-"""Checks that an auditor's search doesn't slow down as other devices' decisions pile up.
+"""Checks that no search or list slows down as other devices' decisions pile up.
 
 It counts the rows that Postgres reads, which doesn't depend on the machine's speed.
 """
+import itertools
 import time
+from urllib.parse import urlencode
 
 from lab import add_agent, call, log_in_admin, running, sql
 
@@ -11,7 +13,16 @@ WORKSTATIONS = 20
 DEVICES_EACH = 5
 REPEATS = 2000
 
-# Enough for a page of 100 from each of a workstation's devices. The history has over 200,000.
+# Each filter, and the table that has its column.
+FILTERS = {
+    "serial": "sighting",
+    "workstation_id": "sighting",
+    "sighting_id": "decision",
+    "rule_id": "decision",
+    "status": "decision",
+}
+
+# Enough for two pages of 100 from each of a workstation's devices. The history has over 200,000.
 MOST_ROWS = 2000
 
 
@@ -37,9 +48,13 @@ def repeat_reports(device_class, times):
 
 
 def make_history(admin):
-    """One workstation denied a camera and used a modem, long ago. The rest have been busy since."""
+    """One workstation denied a camera and used a modem, long ago. The rest have been busy since.
+
+    Returns a busy workstation's key.
+    """
     retired = add_agent(admin, "retired")
     call(0, admin, "POST", f"/queue/{report(retired, 'camera', 'once')['id']}/deny")
+    report(retired, "camera", "left waiting")
     call(0, admin, "PUT", "/allowlists/trusted/modem", status=204)
     report(retired, "modem", "old")
     repeat_reports("modem", 10 * REPEATS)
@@ -50,6 +65,7 @@ def make_history(admin):
         for device in range(DEVICES_EACH):
             report(agent, "storage", f"S{n}-{device}")
     repeat_reports("storage", REPEATS)
+    return agent
 
 
 def rows_read():
@@ -66,21 +82,56 @@ def rows_read():
         """))
 
 
-def get_and_count(admin, path):
-    """Returns the reply, and how many decisions were read for it."""
+def read_two_pages(token, path):
+    """Returns their items, and how many decisions were read for them."""
     before = rows_read()
     with running(copies=1):
-        page = call(0, admin, "GET", path)
-    return page, rows_read() - before
+        page = call(0, token, "GET", path)
+        items = page["items"]
+        if page.get("next"):
+            items += call(0, token, "GET", f"{path}&after={page['next']}")["items"]
+    return items, rows_read() - before
 
 
 def check_rare_device(admin):
-    page, count = get_and_count(admin, "/decisions?serial=once")
-    assert [item["status"] for item in page["items"]] == ["denied", "waiting"], page
+    items, count = read_two_pages(admin, "/decisions?serial=once")
+    assert [item["status"] for item in items] == ["denied", "waiting"], items
     assert 0 < count <= MOST_ROWS, f"read {count} decisions to find 2"
 
 
+def searches_for(admin, serial):
+    """Each way to ask for this device's latest decision by up to two filters."""
+    with running(copies=1):
+        latest = call(0, admin, "GET", f"/decisions?serial={serial}&limit=1")["items"][0] | {"serial": serial}
+    fields = [(name, latest[name]) for name in FILTERS if name in latest]
+    return {search for size in range(3) for search in itertools.combinations(fields, size)}
+
+
+def expected_ids(search):
+    conditions = "".join(f" and {FILTERS[name]}.{name} = '{value}'" for name, value in search)
+    ids = sql(f"""
+        select decision.id from decision, sighting where sighting.id = sighting_id {conditions}
+        order by decision.id desc limit 200
+        """)
+    return [int(id) for id in ids.split()]
+
+
+def check_every_list(admin, agent):
+    counts = {}
+    for search in set.union(*[searches_for(admin, serial) for serial in ["once", "old", "S0-0"]]):
+        path = f"/decisions?{urlencode(search)}"
+        items, counts[path] = read_two_pages(admin, path)
+        assert [item["id"] for item in items] == expected_ids(search), path
+
+    for token, path in [(admin, "/queue?"), (agent, "/agent/sightings?")]:
+        _, counts[path] = read_two_pages(token, path)
+
+    too_many = {path: count for path, count in counts.items() if count > MOST_ROWS}
+    assert not too_many, f"{len(too_many)} of {len(counts)} lists read too many decisions: {too_many}"
+
+
 with running(copies=2):
-    token = log_in_admin()
-    make_history(token)
-check_rare_device(token)
+    admin_token = log_in_admin()
+    agent_key = make_history(admin_token)
+check_every_list(admin_token, agent_key)
+check_rare_device(admin_token)
