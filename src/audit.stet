@@ -2,7 +2,7 @@
 import error
 import json { Json }
 import sql { Row }
-import server/db { Page, Tx }
+import server/db { Page, PageRequest, Tx }
 import server/http
 import server/row
 import server/verbs { Verbs }
@@ -11,7 +11,7 @@ import ./admission { Device, Status, Trust, Verdict }
 import ./allowlists { RuleRecord }
 
 pub fn add_routes(edit router: http.Router<Text>) {
-  router.read("GET /decisions", list_decisions)
+  router.query("GET /decisions", list_decisions)
   router.query("GET /decisions/:id", explain)
 }
 
@@ -51,14 +51,63 @@ data Filter is http.Query {
   status: Status? = none,
 }
 
-fn list_decisions(_: Auditor, filter: Filter, paging: Paging) -> Page<DecisionRecord> {
-  var rows = decision_records()
-  if filter.serial is some(serial) { rows = rows.where("serial = {serial}") }
-  if filter.workstation_id is some(id) { rows = rows.where("workstation_id = {id}") }
-  if filter.sighting_id is some(id) { rows = rows.where("sighting_id = {id}") }
-  if filter.rule_id is some(id) { rows = rows.where("rule_id = {id}") }
-  if filter.status is some(status) { rows = rows.where("status = {status}") }
-  db.page<DecisionRecord>(rows, "id desc", paging.page())
+data DecisionId is Row { id: Int }
+
+fn list_decisions(_: Auditor, edit tx: Tx, filter: Filter, paging: Paging) -> Page<DecisionRecord> {
+  wanted = paging.page()
+
+  // A cursor is opaque, so ask which decision it leads to.
+  start = tx.page<DecisionId>(access.decisions(), "id desc", PageRequest { ..wanted, limit: 1 })
+  [first] = start.items else return Page<DecisionRecord> { items: [], next: none }
+
+  // One more than the page holds shows whether there's another page.
+  found = newest_matches(filter, first.id, wanted.limit + 1)
+  rows = decision_records().where("id = any(array(select id from {found} found))")
+  tx.page<DecisionRecord>(rows, "id desc", wanted)
+}
+
+type IndexOrder {}
+
+// Finds the `count` newest decisions that match, among those up to `max_id`.
+//
+// Given a plain `=` and `order by id`, Postgres walks back through the whole lab's history, hoping
+// to meet enough matches soon. So each search asks for the order of its own index, and compares by
+// `any`, since `=` would let Postgres drop that column from the order.
+fn newest_matches(filter: Filter, max_id: Int, count: Int) -> sql.Rows<DecisionId> {
+  var decisions = access.decisions().where("id <= {max_id}")
+  var order: sql.Fragment<IndexOrder> = "id desc"
+  if filter.status is some(status) {
+    decisions = decisions.where("status = any(array[{status}::status])")
+    order = "status desc, id desc"
+  }
+
+  if filter.rule_id is some(id) {
+    decisions = decisions.where("rule_id = any(array[{id}])")
+    order = "rule_id desc, id desc"
+  }
+
+  sightings =
+    filter.sightings() else return "select id from {decisions} order by {order} limit {count}"
+
+  // Postgres takes every sighting to be average. A limit that it can't see makes it plan to stop
+  // early, where it would otherwise sort all of a busy one's decisions.
+  """
+    select newest.id from {sightings}, lateral (
+      select id from {decisions} where sighting_id = any(array[sighting.id])
+      order by sighting_id desc, id desc limit (select {count}::bigint)) newest
+    order by newest.id desc limit {count}
+    """
+}
+
+// This is none if the filter lets every sighting through.
+fn Filter.sightings(self) -> sql.Rows<access.Sightings>? {
+  if @serial is none and @workstation_id is none and @sighting_id is none { return none }
+
+  var rows = access.sightings()
+  if @serial is some(serial) { rows = rows.where("serial = {serial}") }
+  if @workstation_id is some(id) { rows = rows.where("workstation_id = {id}") }
+  if @sighting_id is some(id) { rows = rows.where("id = {id}") }
+  rows
 }
 
 data RulingRecord is Json, Row {

@@ -1,4 +1,5 @@
-import server/scenarios { Reply }
+import json
+import server/scenarios { Reply, TestClient }
 import ./lab { add_person, new_agent, new_workstation, plug_in, with_lab }
 
 with scenarios
@@ -58,5 +59,53 @@ test "decisions are listed newest first, and can be filtered" {
 
     next = bench.olga.get("/decisions?limit=3").text_at("next")
     expect ids_in(bench.olga.get("/decisions?after={next}")) == [1]
+  })
+}
+
+// Reads every page of a search, and expects each but the last to be full.
+fn ids_in_pages(auditor: TestClient, query: Str, limit: Int) -> List<Int> {
+  var ids = List<Int>(), after = ""
+  loop {
+    page = auditor.get("/decisions?{query}&limit={limit}&after={after}")
+    expect after.is_empty() or not ids_in(page).is_empty()
+    ids.append(ids_in(page))
+    after = json.parse(page.body).at("next").opt_text() else return ids
+    expect ids_in(page).size == limit
+  }
+}
+
+test "a search's pages have each match once, wherever they break" {
+  set_time_limit(2m)
+  with_lab(bench => {
+    expect ids_in_pages(bench.olga, "", 1).is_empty()
+
+    other = new_agent(bench.root, new_workstation(bench.root, "other"))
+    _ = bench.allow("trusted", "storage")
+    for _ in 0..2 {
+      _ = plug_in(bench.agent, "front")
+      _ = plug_in(bench.agent, "front", serial: "S2")
+      _ = plug_in(bench.agent, "back")
+      _ = plug_in(other, "front")
+    }
+
+    for _ in 0..3 { _ = plug_in(bench.agent, "front") }
+
+    searches: List<(Str, List<Int>)> = [
+      ("", [11, 10, 9, 8, 7, 6, 5, 4, 3, 2, 1]),
+      ("serial=S1", [11, 10, 9, 8, 7, 5, 4, 3, 1]),
+      ("workstation_id=1", [11, 10, 9, 7, 6, 5, 3, 2, 1]),
+      ("sighting_id=1", [11, 10, 9, 5, 1]),
+      ("rule_id=1", [11, 10, 9, 6, 5, 2, 1]),
+      ("status=waiting", [8, 7, 4, 3]),
+      ("serial=S1&workstation_id=1&status=waiting", [7, 3]),
+      ("serial=S2&rule_id=1&status=admitted", [6, 2]),
+      ("sighting_id=1&workstation_id=2", []),
+      ("rule_id=1&status=waiting", []),
+    ]
+    for (query, ids) in searches {
+      for limit in [1, 2, 3, 100] { expect ids_in_pages(bench.olga, query, limit) == ids }
+    }
+
+    expect bench.olga.get("/decisions?after=nonsense").status() == 400
   })
 }

@@ -227,5 +227,9 @@ pub Migrations is db.Schema {
       "date_ruling_when_written",
       "alter table ruling alter made_at set default clock_timestamp()",
     ).ignorable(),
+    db.step(
+      "index_decision_by_status",
+      "create index concurrently if not exists decision_by_status on decision (status, id)",
+    ),
   ]
 }
