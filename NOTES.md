@@ -7,7 +7,22 @@
 - **Does a denial outrank an allowlist?** The spec doesn't say. Here it does: a device that was
   denied on a port stays blocked there, even if its class is allowed later.
 - **Does an approval outlast a change of its port's trust?** Here it does, since it's still that
-  exact device on that exact port.
+  exact device on that exact port. The queue shows the level at the device's last decision, so an
+  operator can see `trusted` for a port that has since been lowered.
+- **Should an operator be able to deny a device that a rule admits?** Here they get 409, so a stolen
+  drive can only be blocked by removing its whole class, or lowering its port's trust.
+- **Should an admission expire if it isn't reported again?** Here it doesn't. A report that gets 429
+  isn't decided, so whoever uses up a workstation's allowance keeps its old admissions standing.
+- **Should disabling an admin revoke the agents' keys that they made?** Here it doesn't, since that
+  would cut off their workstations. But an admin who kept a key can still report with it, and use up
+  that allowance. A workstation's list of keys says who made each.
+- **Should an approval name the decision that the operator saw?** Here it only names the sighting.
+  So one that's sent again, after a colleague has withdrawn it, approves the device again.
+- **Should a new account have to change its first password?** Here it needn't, so the admin who chose
+  it can make rulings in that person's name until they do.
+- **May a device have no serial?** Here its report is refused, even if its class is allowed.
+- **Is everything kept for good?** Here it is. Nothing trims the decisions, and a waiting device stays
+  in the queue after it's unplugged. One workstation can add 86,400 of each a day, on each copy.
 
 ## What must always hold
 1. A device is admitted only if its class is on the allowlist for its port's trust level, or an
@@ -20,25 +35,27 @@
    speaks for its own workstation alone, and sees no other's devices.
 6. An agent is told the latest decision about a device on a port, and never an earlier one.
 7. While a device is denied on a port, nothing admits it there.
+8. A decision is dated while the rule or ruling that it names was in force, unless the database's
+   clock is set back.
 
 ## Other rules
 - A port is a name on one workstation. It's untrusted until an admin rates it.
 - Allowlists are independent: a class that untrusted ports admit isn't thereby admitted on trusted ones.
 - A device is its class, vendor, model and serial together. Serials are compared exactly.
 - The names of classes, ports and workstations are 1 to 64 of `a-z`, `0-9`, `_`, `-`, `.` and `:`.
-  Vendor and model numbers are 0 to 4,294,967,295. A serial is 1 to 255 characters, with no NUL, so
-  a report without one is refused.
+  Vendor and model numbers are 0 to 4,294,967,295. A serial is 1 to 255 characters, with no NUL.
+- A port or a class that's named `.` or `..` can't go in a path, so it can't be rated or allowed.
 - A ruling or its withdrawal takes effect at once. Adding a class, like removing one, takes effect
   at each device's next report.
 - Only a waiting device can be ruled on, so the second of two operators gets 409. Any operator may
   withdraw any ruling, and the device is then decided as if it had never had one.
 - If a device has both an approval and a rule, its admission names the approval.
-- A ruling outlasts its operator's account, and a key outlasts its admin's.
+- A ruling outlasts its operator's account.
 - Every report adds a decision, even a repeated one. Idempotency keys are ignored.
 - A workstation may send each copy of the server 600 reports at once, and 3,600 an hour. Past that
-  it gets 429, and the report isn't decided.
+  it gets 429. All of its keys share that allowance.
 - Accounts are disabled, and never deleted. An admin can't disable their own, or change its role.
-- An admin chooses a new account's first password, and so could act as that person until they change
-  it. Nobody can reset a password: disable the account and add another. To add an admin without
-  signing in, start the server with a new `ADMIN_NAME`.
+- Accounts' names may be in any script, so two can look alike.
+- Nobody can reset a password: disable the account and add another. To add an admin without signing
+  in, start the server with a new `ADMIN_NAME`.
 - A session lasts 12 hours.
