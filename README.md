@@ -13,7 +13,8 @@ Build it with `stet build`. It needs Postgres 14 or later, and makes its own tab
 
 That serves http://127.0.0.1:8080 on a development database. For a real one, set `DATABASE_URL` and
 run `tmp/main` itself. `HOST` and `PORT` say where it listens, and `HOSTS` lists the names that it
-answers to. Several copies can share a database.
+answers to. Several copies can share a database, but decisions are saved one at a time, so more
+copies don't take more reports a second.
 
 Once it's up, this sets up a workstation, reports a drive, approves it and asks why it's admitted:
 
@@ -69,11 +70,12 @@ Lists other than accounts and keys come as `items`, up to 100 at a time. Pass a 
 
 ## What's proved, and what isn't
 **Proved** of the decision function, for any rules and rulings that it's given:
-- It admits a device exactly when its class is allowed at the port's level or that exact device is
-  approved on that exact port, and it hasn't been denied there.
+- A device that's denied on a port isn't admitted there. Any other is admitted exactly when its class
+  is allowed at the port's level, or that exact device is approved on that exact port.
 - Rulings on other ports make no difference to whether a device is admitted, and one approval never
   admits two devices, or one device on two ports.
-- A device that a rule admitted goes back to waiting once its class is off that allowlist.
+- Once a class is off an allowlist, a device that it admitted goes back to waiting when it's next
+  decided. Until then its agent is still told `admitted`.
 - An admission names exactly one rule or approval, and that one covers the device. If it has both,
   it names the approval.
 
@@ -81,7 +83,8 @@ Lists other than accounts and keys come as `items`, up to 100 at a time. Pass a 
 - No report succeeds without being decided afresh, by the trust level, rules and rulings that were
   read for it.
 - Every decision that it saves is the decision function's answer.
-- Every route but `POST /login` and `GET /healthz` needs a session or a key.
+- Every route but `POST /login` and `GET /healthz` needs a session or a key. Telling a good one from
+  a bad one is only tested.
 
 The proofs stop at the SQL. They don't say that a statement finds or stores the right rows, and they
 trust Stet's server library.
@@ -91,22 +94,27 @@ trust Stet's server library.
   force and covers it.
 - While a device has a ruling on a port, each new decision there follows it. So no rule admits a
   device that's denied.
-- A ruling or its withdrawal is saved only together with the decision that it leads to.
+- A ruling comes into force, or goes out of it, only together with the decision that follows from that.
 - A new decision becomes its sighting's standing one, which can't be moved back to an older one.
-- No decision is changed or deleted. A rule can only be removed and a ruling only withdrawn, and a
-  sighting keeps its device and port.
+- No decision is changed or deleted. A rule that one names can only be removed, and such a ruling
+  only withdrawn. A sighting keeps its device and port.
 
-It doesn't check that a device which is left waiting has no rule, or the roles of the people that a
-record names.
+It doesn't check that a device which is left waiting has no rule, or that a new record has the right
+people and times. Nor does it stop another program from renaming a person or a workstation, which
+changes what auditors are shown for old decisions too.
 
 **Only tested:**
 - That a device is stored and shown as it was reported, and told apart from one that differs in any
   field, even in its serial's case or spacing.
 - Finding the trust level, rules and rulings for a report.
+- That a ruling, rule or rating is saved as it was asked for, in its maker's name.
+- That the saved times put decisions, rules and rulings in the order that they took effect.
 - What the replies show, including whom auditors are told made each rule, ruling and rating.
+- That an auditor's search doesn't read the whole history. Two filters that seldom match together
+  can still read all that one of them matches.
 - Which roles may call each route, and the rules on sessions, keys and the rate of reports.
 - That an agent learns nothing of another workstation's devices or decisions, apart from how many
   there are, which the ids give away.
 
 The tests compare the server's replies and history with a plain model, race callers, inject faults,
-and run two real copies on one database.
+and run two real copies on one database. The scripts in test/ need `python3` and `psql`.
