@@ -2,7 +2,8 @@ import tasks
 import server/scenarios
 import server/test_db
 import ./lab {
-  device_json, new_agent, new_workstation, plug_in, polled_status, send_report, with_lab,
+  device_json, new_agent, new_workstation, plug_in, polled_status, saved_rows, send_report,
+  use_up_allowance, with_lab,
 }
 
 with scenarios
@@ -128,5 +129,46 @@ test "a workstation that floods the server is slowed, and no other is" {
     expect test_db.rows("select id from decision").size == statuses.count(status => status == 200)
     expect plug_in(other, "front").status() == 200
     expect bench.agent.get("/agent/sightings").status() == 200
+  })
+}
+
+test "removing a class revokes at the next report, even with no allowance left" {
+  set_time_limit(2m)
+  with_lab(bench => {
+    bench.rate_port("front", "untrusted")
+    for class in ["storage", "keyboard"] { _ = bench.allow("untrusted", class) }
+    id = plug_in(bench.agent, "front").int_at("id")
+    expect polled_status(bench.agent, id) == "admitted"
+    expect plug_in(bench.agent, "back", "keyboard").text_at("status") == "admitted"
+    expect bench.root.delete("/allowlists/untrusted/storage").status() == 204
+
+    use_up_allowance(bench.agent)
+    revoked = plug_in(bench.agent, "front")
+    expect revoked.status() == 200 and revoked.text_at("status") == "waiting"
+    expect polled_status(bench.agent, id) == "waiting"
+    expect bench.olga.get("/queue").int_at("items.0.id") == id
+
+    before = saved_rows()
+    expect plug_in(bench.agent, "front").status() == 429
+    expect plug_in(bench.agent, "back", "keyboard").status() == 429
+    expect plug_in(bench.agent, "front", serial: "S2").status() == 429
+    expect saved_rows() == before
+  })
+}
+
+test "lowering a port's trust revokes on that port alone, even with no allowance left" {
+  set_time_limit(2m)
+  with_lab(bench => {
+    _ = bench.allow("trusted", "storage")
+    bench.rate_port("side", "trusted")
+    expect plug_in(bench.agent, "front").text_at("status") == "admitted"
+    side_id = plug_in(bench.agent, "side").int_at("id")
+    bench.rate_port("front", "limited")
+
+    use_up_allowance(bench.agent)
+    revoked = plug_in(bench.agent, "front")
+    expect revoked.status() == 200 and revoked.text_at("status") == "waiting"
+    expect plug_in(bench.agent, "side").status() == 429
+    expect polled_status(bench.agent, side_id) == "admitted"
   })
 }

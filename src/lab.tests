@@ -91,3 +91,20 @@ pub fn Lab.allow(self, trust: Str, class: Str) -> Int {
   listed = @root.get("/allowlists/{trust}")
   listed.int_at("items.{listed.int_at("items.size") - 1}.id")
 }
+
+// Reports a keyboard on the port "back" until the workstation's allowance is used up. That gains
+// one report a second, so this ends by spending one as it comes. It's then empty for a dozen calls.
+pub fn use_up_allowance(agent: TestClient) {
+  while plug_in(agent, "back", "keyboard").status() == 200 {}
+  while plug_in(agent, "back", "keyboard").status() == 429 {}
+}
+
+// Has every row that a report or a ruling writes, to show that a refused one changed nothing.
+pub fn saved_rows() -> List<List<Text?>> {
+  test_db.rows("""
+    select sighting::text from sighting
+    union all select decision::text from decision
+    union all select ruling::text from ruling
+    order by 1
+    """)
+}
