@@ -1,8 +1,8 @@
 import tasks
-import server/scenarios
+import server/scenarios { wait }
 import server/test_db
 import ./lab {
-  device_json, new_agent, new_workstation, plug_in, polled_status, saved_rows, send_report,
+  Lab, device_json, new_agent, new_workstation, plug_in, polled_status, saved_rows, send_report,
   use_up_allowance, with_lab,
 }
 
@@ -170,5 +170,85 @@ test "lowering a port's trust revokes on that port alone, even with no allowance
     expect revoked.status() == 200 and revoked.text_at("status") == "waiting"
     expect plug_in(bench.agent, "side").status() == 429
     expect polled_status(bench.agent, side_id) == "admitted"
+  })
+}
+
+// How a device stood at its last decision, and what an admin has done since.
+type Past = unseen | waiting | allowlisted | approved | denied
+type Change = nothing | class_added | class_removed | class_replaced | lowered | lowered_and_allowed
+
+// Gives each workstation that story, for a class and a trusted port that both have this name.
+// Returns the status that their agents were last told.
+fn act_out(benches: [Lab], name: Str, past: Past, change: Change) -> Text? {
+  admin = benches[0].root
+  rule = "/allowlists/trusted/{name}"
+  if past == :allowlisted { _ = admin.put(rule, "") }
+
+  var status: Text? = none
+  for bench in benches {
+    bench.rate_port(name, "trusted")
+    if past != :unseen {
+      id = plug_in(bench.agent, name, name).int_at("id")
+      if past == :approved { _ = bench.olga.post("/queue/{id}/approve", "") }
+      if past == :denied { _ = bench.olga.post("/queue/{id}/deny", "") }
+      status = polled_status(bench.agent, id)
+    }
+
+    if change is :lowered | :lowered_and_allowed { bench.rate_port(name, "limited") }
+  }
+
+  if change is :class_removed | :class_replaced { _ = admin.delete(rule) }
+  if change is :class_added | :class_replaced { _ = admin.put(rule, "") }
+  if change == :lowered_and_allowed { _ = admin.put("/allowlists/limited/{name}", "") }
+  status
+}
+
+// An idle workstation with the same story shows what deciding the report gives.
+test "with no allowance left, a report is decided exactly if that ends an admission" {
+  set_time_limit(5m)
+  with_lab(busy => {
+    idle_id = new_workstation(busy.root, "idle")
+    idle = Lab { ..copy busy, workstation_id: idle_id, agent: new_agent(busy.root, idle_id) }
+    var revoked = List<Text>()
+    for past in Past.all {
+      for change in Change.all {
+        name = "{past.name}.{change.name}"
+        wait(1s)  // This earns the report that the story needs.
+        was = act_out([busy, idle], name, past, change)
+        now = plug_in(idle.agent, name, name).text_at("status")
+
+        use_up_allowance(busy.agent)
+        before = saved_rows()
+        reply = plug_in(busy.agent, name, name)
+        if was == "admitted" and now != "admitted" {
+          expect reply.status() == 200 and reply.text_at("status") == now
+          expect busy.agent.get("/agent/sightings/{reply.int_at("id")}").body == reply.body
+          revoked.push(name)
+        } else {
+          expect reply.status() == 429 and reply.header("retry-after") == "1"
+          expect saved_rows() == before
+        }
+      }
+    }
+
+    expect revoked == ["allowlisted.class_removed", "allowlisted.lowered"]
+  })
+}
+
+test "of revoking reports that come at once with no allowance left, just one is saved" {
+  set_time_limit(5m)
+  with_lab(bench => {
+    _ = bench.allow("trusted", "storage")
+    serials = List.filled_by(5, i => "D{i}")
+    for serial in serials { _ = plug_in(bench.agent, "front", serial: serial) }
+    _ = bench.root.delete("/allowlists/trusted/storage")
+
+    for serial in serials {
+      use_up_allowance(bench.agent)
+      statuses = tasks.map_index(3, _ => plug_in(bench.agent, "front", serial: serial).status())
+      expect statuses.sorted() == [200, 429, 429]
+      history = bench.olga.get("/decisions?serial={serial}&status=waiting")
+      expect history.int_at("items.size") == 1
+    }
   })
 }
