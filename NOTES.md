@@ -11,8 +11,7 @@
   operator can see `trusted` for a port that has since been lowered.
 - **Should an operator be able to deny a device that a rule admits?** Here they get 409, so a stolen
   drive can only be blocked by removing its whole class, or lowering its port's trust.
-- **Should an admission expire if it isn't reported again?** Here it doesn't. A report that gets 429
-  isn't decided, so whoever uses up a workstation's allowance keeps its old admissions standing.
+- **Should an admission expire if it isn't reported again?** Here it doesn't.
 - **Should disabling an admin revoke the agents' keys that they made?** Here it doesn't, since that
   would cut off their workstations. But an admin who kept a key can still report with it, and use up
   that allowance. A workstation's list of keys says who made each.
@@ -28,7 +27,8 @@
 1. A device is admitted only if its class is on the allowlist for its port's trust level, or an
    operator has approved that exact device on that exact port.
 2. An approval never admits the device on any other port.
-3. Once a class is off an allowlist, no report is admitted because of it.
+3. Once a class is off an allowlist, no report is admitted because of it. A device that the rule
+   admitted is revoked by its next report, however busy its workstation is.
 4. Every admission names the one rule or approval that made it, and that record is never changed
    or lost.
 5. Only operators approve or deny, and only administrators change allowlists and trust. An agent
@@ -51,9 +51,11 @@
   withdraw any ruling, and the device is then decided as if it had never had one.
 - If a device has both an approval and a rule, its admission names the approval.
 - A ruling outlasts its operator's account.
-- Every report adds a decision, even a repeated one. Idempotency keys are ignored.
-- A workstation may send each copy of the server 600 reports at once, and 3,600 an hour. Past that
-  it gets 429. All of its keys share that allowance.
+- Every report that's accepted adds a decision, even a repeated one. Idempotency keys are ignored.
+- A workstation may send each copy of the server 600 reports at once, and 3,600 an hour. All of its
+  keys share that allowance. Past it, a report gets 429 and stores nothing, unless its sighting
+  stands at `admitted` and would now be anything else. That one is decided and saved as usual. One
+  that would only be admitted by another rule gets 429.
 - Accounts are disabled, and never deleted. An admin can't disable their own, or change its role.
 - Accounts' names may be in any script, so two can look alike.
 - Nobody can reset a password: disable the account and add another. To add an admin without signing

@@ -7,7 +7,7 @@ import server/http { SignedIn }
 import server/rate
 import server/row
 import server/verbs { Verbs }
-import ./access { Paging }
+import ./access { Agent, Paging }
 import ./admission { Device, Name }
 import ./decisions { Sighting, Standing }
 
@@ -27,17 +27,28 @@ fn identify(caller: SignedIn<Text>) -> Identity {
 }
 
 // Every report is kept for good, so this bounds what one workstation can make the server store.
+// A revocation may go past it, but there's at most one of those for each admission.
 const reports = rate.Rate { name: "reports", n: 3600, per: 1h, burst: 600 }
 
 data Report is Json { port: Name, device: Device }
+
+data OverAllowance {}
 
 // Each report is decided afresh, which is how an admission ends once its rule has gone.
 fn report(caller: SignedIn<Text>, sent: Report) -> Standing {
   claim if succeeds { decisions.decide_again returned result }
 
+  // A report is refused for its rate only once it's known not to end an admission.
+  claim before rate.over_limit_error { last ends_admission(_, _, sent) returned false }
+
   agent = access.agent(caller)
-  rate.enforce(reports, "{agent.workstation_id}")
+  key = "{agent.workstation_id}"
+  is_within_allowance = rate.spend(reports, key, 1)
   db.transaction(tx => {
+    if not is_within_allowance and not ends_admission(edit tx, agent, sent) {
+      fail OverAllowance {}
+    }
+
     device = sent.device
     sighting = row.required(tx.execute_one<Sighting>("""
       insert into {agent.sightings()} (workstation_id, port, class, vendor, model, serial)
@@ -48,7 +59,21 @@ fn report(caller: SignedIn<Text>, sent: Report) -> Standing {
       returning *
       """))
     decisions.decide_again(edit tx, agent.sightings(), sighting)
-  })
+  }) catch OverAllowance(_) {
+    fail rate.over_limit_error(reports, key)
+  }
+}
+
+// This only reads, so that a flood of refused reports locks no row and uses up no ids.
+fn ends_admission(edit tx: Tx, agent: Agent, sent: Report) -> Bool {
+  device = sent.device
+  sighting = tx.one<Sighting>("""
+    select * from {agent.sightings()}
+    where port = {sent.port} and class = {device.class}
+      and vendor = {device.vendor} and model = {device.model} and serial = {device.serial}
+    """)
+    else return false
+  decisions.would_revoke(edit tx, sighting)
 }
 
 fn own_standings(caller: SignedIn<Text>) -> sql.Rows<Standing> {

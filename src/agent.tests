@@ -252,3 +252,27 @@ test "of revoking reports that come at once with no allowance left, just one is 
     }
   })
 }
+
+test "a revocation that's due lets no other device's report past the allowance" {
+  set_time_limit(2m)
+  with_lab(bench => {
+    other = new_agent(bench.root, new_workstation(bench.root, "other"))
+    _ = bench.allow("untrusted", "storage")
+    _ = plug_in(bench.agent, "side")
+    _ = plug_in(other, "rear")
+    _ = bench.root.delete("/allowlists/untrusted/storage")
+
+    use_up_allowance(bench.agent)
+    for device in [
+      device_json(class: "hub"),
+      device_json(vendor: 8),
+      device_json(model: 8),
+      device_json(serial: "s1"),
+    ] {
+      expect send_report(bench.agent, "side", device).status() == 429
+    }
+
+    expect plug_in(bench.agent, "rear").status() == 429
+    expect plug_in(bench.agent, "side").text_at("status") == "waiting"
+  })
+}

@@ -44,8 +44,8 @@ fn trust_of(edit tx: Tx, port: Port) -> PortTrust {
     else PortTrust { trust: :untrusted, trust_set_by: none }
 }
 
-// Decides about one of `sightings` by what's in force now, and makes that its standing decision.
-pub fn decide_again(edit tx: Tx, sightings: Writable<Sightings>, sighting: Sighting) -> Standing {
+// Decides about a sighting by what's in force now, and saves nothing.
+fn decide_now(edit tx: Tx, sighting: Sighting) -> (PortTrust, Decision) {
   // The decision function is asked about this sighting, with what this call has just read.
   claim before admission.decide(device, port, trust, rules, rulings) {
     device == sighting.device
@@ -55,13 +55,7 @@ pub fn decide_again(edit tx: Tx, sightings: Writable<Sightings>, sighting: Sight
       and (last Tx.all<Ruling> returned found_rulings and found_rulings == rulings)
   }
 
-  // What's saved is its answer, and no call succeeds without saving one.
-  claim before save(_, _, id, _, outcome) {
-    id == sighting.id
-      and (last admission.decide returned decision and outcome == Outcome.of(decision))
-  }
-
-  claim if succeeds { save returned _ }
+  claim if succeeds { last admission.decide returned decision and decision == result.1 }
 
   port_trust = trust_of(edit tx, sighting.port)
   rules = tx.all<Rule>(
@@ -74,6 +68,33 @@ pub fn decide_again(edit tx: Tx, sightings: Writable<Sightings>, sighting: Sight
     """)
 
   decision = admission.decide(sighting.device, sighting.port, port_trust.trust, rules, rulings)
+  (port_trust, decision)
+}
+
+// Says whether deciding about the sighting again would end its admission.
+pub fn would_revoke(edit tx: Tx, sighting: Sighting) -> Bool {
+  claim if succeeds {
+    if sighting.status == :admitted {
+      last decide_now(_, sighting) returned found and result == (found.1.status() != :admitted)
+    } else {
+      not result
+    }
+  }
+
+  sighting.status == :admitted and decide_now(edit tx, sighting).1.status() != :admitted
+}
+
+// Decides about one of `sightings` by what's in force now, and makes that its standing decision.
+pub fn decide_again(edit tx: Tx, sightings: Writable<Sightings>, sighting: Sighting) -> Standing {
+  // What's saved is the decision function's answer, and no call succeeds without saving one.
+  claim before save(_, _, id, _, outcome) {
+    id == sighting.id
+      and (last decide_now(_, sighting) returned found and outcome == Outcome.of(found.1))
+  }
+
+  claim if succeeds { save returned _ }
+
+  (port_trust, decision) = decide_now(edit tx, sighting)
   save(edit tx, sightings, sighting.id, port_trust, Outcome.of(decision))
   row.required(tx.find<Standing>(standings(sightings.read_only()), sighting.id))
 }
