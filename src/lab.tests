@@ -108,3 +108,10 @@ pub fn saved_rows() -> List<List<Text?>> {
     order by 1
     """)
 }
+
+// The body of an approval or a denial, from an operator who saw this decision in the queue.
+pub fn naming(decision_id: Int) -> Text { json.object().put("decision_id", decision_id).finish() }
+
+pub fn expect_conflict(reply: Reply, code: Str) {
+  expect reply.status() == 409 and reply.text_at("code") == code
+}

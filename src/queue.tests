@@ -1,8 +1,8 @@
 import tasks
 import server/scenarios
 import ./lab {
-  add_person, device_json, new_agent, new_workstation, plug_in, polled_status, send_report,
-  with_lab,
+  add_person, device_json, expect_conflict, naming, new_agent, new_workstation, plug_in,
+  polled_status, saved_rows, send_report, with_lab,
 }
 
 with scenarios
@@ -140,5 +140,47 @@ test "when an approval, a denial and a report come at once, one ruling wins and 
 
     expect statuses == [200, 409, 200] or statuses == [409, 200, 200]
     expect polled_status(bench.agent, id) == if statuses[0] == 200 { "admitted" } else { "denied" }
+  })
+}
+
+test "an approval that's sent again doesn't undo a withdrawal" {
+  with_lab(bench => {
+    (_, otto) = add_person(bench.root, "otto", "operator")
+    waiting = plug_in(bench.agent, "back")
+    (id, seen) = (waiting.int_at("id"), naming(waiting.int_at("decision_id")))
+    for _ in 0..2 { _ = plug_in(bench.agent, "back") }
+
+    approved = bench.olga.post("/queue/{id}/approve", seen)
+    expect approved.status() == 200 and approved.text_at("status") == "admitted"
+    expect_conflict(bench.olga.post("/queue/{id}/approve", seen), "not_waiting")
+    withdrawn = otto.post("/rulings/{approved.int_at("ruling_id")}/withdraw", "")
+
+    before = saved_rows()
+    expect_conflict(bench.olga.post("/queue/{id}/approve", seen), "stale")
+    for body in [seen, naming(approved.int_at("decision_id"))] {
+      expect_conflict(bench.olga.post("/queue/{id}/deny", body), "stale")
+    }
+
+    expect saved_rows() == before
+    expect bench.agent.get("/agent/sightings/{id}").body == withdrawn.body
+    expect withdrawn.text_at("status") == "waiting"
+
+    again = bench.olga.post("/queue/{id}/approve", naming(withdrawn.int_at("decision_id")))
+    expect again.status() == 200 and again.text_at("status") == "admitted"
+  })
+}
+
+test "a ruling has to name a decision of its own sighting, and no other's rulings matter" {
+  with_lab(bench => {
+    front = plug_in(bench.agent, "front")
+    back = plug_in(bench.agent, "back")
+    path = "/queue/{front.int_at("id")}/approve"
+    for other in [back.int_at("decision_id"), 99, 0, -1] {
+      expect_conflict(bench.olga.post(path, naming(other)), "stale")
+    }
+
+    expect bench.olga.post(path, `{"decision_id":"x"}`).status() == 400
+    expect bench.root.post("/queue/{back.int_at("id")}/deny", "").status() == 200
+    expect bench.olga.post(path, naming(front.int_at("decision_id"))).status() == 200
   })
 }
