@@ -3,7 +3,8 @@
 import json { Json }
 import server/scenarios { Reply, TestClient, kill, start }
 import ./lab {
-  add_person, device_json, new_agent, new_workstation, send_report, signed_in, with_server,
+  add_person, device_json, expect_conflict, naming, new_agent, new_workstation, send_report,
+  signed_in, with_server,
 }
 
 with scenarios
@@ -39,6 +40,7 @@ type Step =
   | report_all_again
   | report_and_rule(Plug, Operator, is_approval: Bool)
   | rule_on_oldest_waiting(Operator, is_approval: Bool)
+  | rule_naming_each_decision(Operator, is_approval: Bool)
   | withdraw_oldest(Operator)
   | toggle_class(Admin, Level, Class)
   | rate(Admin, Socket, Level)
@@ -92,6 +94,23 @@ data Model {
   rulings_in_force: Map<Plug, Int> = Map(),
   sightings: Map<Plug, Sighting> = Map(),
   decisions: List<Decision> = [],
+
+  // The decisions that had been made when a ruling on the plug was last made or withdrawn
+  outdated: Map<Plug, List<Decision>> = Map(),
+}
+
+fn Model.oldest_waiting(self) -> Plug? {
+  @sightings.keys().first_where(plug => @sightings[plug].status == "waiting")
+}
+
+// Returns the code that a ruling is refused with, if it is. `seen` is the decision that it names.
+fn Model.refusal(self, plug: Plug, seen: Decision?) -> Text? {
+  sighting = @sightings[plug]
+  if sighting.status != "waiting" { return "not_waiting" }
+
+  decision = try seen
+  is_outdated = @outdated.get(plug) is some(earlier) and earlier.has(decision)
+  if decision.sighting_id != sighting.id or is_outdated { "stale" } else { none }
 }
 
 // Decides about the plug, and expects `reply` to show that. Only new ids come from the server.
@@ -182,8 +201,12 @@ fn Run.take_step(edit self, step: Step) {
       @rule_on(plug, operator, is_approval)
     }
     :rule_on_oldest_waiting(operator, is_approval) => {
-      waiting = @model.sightings.keys().filter(plug => @model.sightings[plug].status == "waiting")
-      if waiting.first() is some(plug) { @rule_on(plug, operator, is_approval) }
+      if @model.oldest_waiting() is some(plug) { @rule_on(plug, operator, is_approval) }
+    }
+    // This goes from the lab's first decision to its last, so it finds where stale ones end.
+    :rule_naming_each_decision(operator, is_approval) => {
+      plug = @model.oldest_waiting() else return
+      for seen in copy @model.decisions { @rule_on(plug, operator, is_approval, seen) }
     }
     :withdraw_oldest(operator) => {
       if @model.rulings_in_force.keys().first() is some(plug) { @withdraw(plug, operator) }
@@ -208,17 +231,25 @@ fn Run.report(edit self, plug: Plug) {
   @model.expect_decision(plug, send_report(@agents[socket.workstation], socket.port, device))
 }
 
-fn Run.rule_on(edit self, plug: Plug, operator: Operator, is_approval: Bool) {
+fn Run.rule_on(
+  edit self,
+  plug: Plug,
+  operator: Operator,
+  is_approval: Bool,
+  seen: Decision? = none,
+) {
   sighting = @model.sightings[plug]
   (action, verdict) = if is_approval { ("approve", "approved") } else { ("deny", "denied") }
-  reply = @people[operator.name].post("/queue/{sighting.id}/{action}", "")
-  expect reply.status() == if sighting.status == "waiting" { 200 } else { 409 }
-  if sighting.status != "waiting" { return }
+  body = seen.map(decision => naming(decision.id)) else ""
+  reply = @people[operator.name].post("/queue/{sighting.id}/{action}", body)
+  if @model.refusal(plug, seen) is some(code) { return expect_conflict(reply, code) }
 
+  expect reply.status() == 200
   id = reply.int_at("ruling_id")
   expect not @model.rulings.has(id)
   @model.rulings[id] = Ruling { id, verdict, made_by: operator.name, withdrawn_by: none }
   @model.rulings_in_force[plug] = id
+  @model.outdated[plug] = @model.decisions
   @model.expect_decision(plug, reply)
 }
 
@@ -226,6 +257,7 @@ fn Run.withdraw(edit self, plug: Plug, operator: Operator) {
   id = @model.rulings_in_force[plug]
   @model.rulings_in_force.retain((_, other) => other != id)
   @model.rulings[id].withdrawn_by = "{operator.name}"
+  @model.outdated[plug] = @model.decisions
   @model.expect_decision(plug, @people[operator.name].post("/rulings/{id}/withdraw", ""))
 }
 
@@ -347,5 +379,35 @@ test "the server agrees with the model as rules and rulings are replaced" {
     :toggle_class(:root, :limited, :storage),
     :report_and_rule(drive, :otto, is_approval: true),
     :rate(:root, :second_front, :trusted),
+  ])
+}
+
+test "the server agrees with the model on which decisions a ruling may name" {
+  set_time_limit(2m)
+  drive = Plug { socket: :first_front, gadget: :drive }
+  moved = Plug { socket: :first_back, gadget: :drive }
+  expect_agreement([
+    :report(drive),
+    :report(moved),
+
+    // An admission by a rule comes and goes, which makes nothing stale.
+    :toggle_class(:root, :untrusted, :storage),
+    :report_all_again,
+    :toggle_class(:root, :untrusted, :storage),
+    :report_all_again,
+    :rule_naming_each_decision(:olga, is_approval: true),
+    :report_all_again,
+    :withdraw_oldest(:otto),
+    :report_all_again,
+    :rule_naming_each_decision(:otto, is_approval: false),
+    :rule_naming_each_decision(:otto, is_approval: true),
+
+    // This withdrawal leaves the drive admitted by a rule, and it only waits again later.
+    :toggle_class(:ada, :untrusted, :storage),
+    :withdraw_oldest(:olga),
+    :toggle_class(:ada, :untrusted, :storage),
+    :report(drive),
+    :restart,
+    :rule_naming_each_decision(:olga, is_approval: true),
   ])
 }
