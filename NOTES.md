@@ -15,8 +15,6 @@
 - **Should disabling an admin revoke the agents' keys that they made?** Here it doesn't, since that
   would cut off their workstations. But an admin who kept a key can still report with it, and use up
   that allowance. A workstation's list of keys says who made each.
-- **Should an approval name the decision that the operator saw?** Here it only names the sighting.
-  So one that's sent again, after a colleague has withdrawn it, approves the device again.
 - **Should a new account have to change its first password?** Here it needn't, so the admin who chose
   it can make rulings in that person's name until they do.
 - **May a device have no serial?** Here its report is refused, even if its class is allowed.
@@ -37,6 +35,7 @@
 7. While a device is denied on a port, nothing admits it there.
 8. A decision is dated while the rule or ruling that it names was in force, unless the database's
    clock is set back.
+9. A request that names a decision never overturns a ruling or a withdrawal made after that decision.
 
 ## Other rules
 - A port is a name on one workstation. It's untrusted until an admin rates it.
@@ -49,6 +48,11 @@
   at each device's next report.
 - Only a waiting device can be ruled on, so the second of two operators gets 409. Any operator may
   withdraw any ruling, and the device is then decided as if it had never had one.
+- An approval or a denial that names a decision gets 409 `stale`, and changes nothing, if that isn't
+  a decision of its sighting, or if a ruling on the sighting was made or withdrawn after it. Reports
+  alone never make it stale. One that names no decision is never stale.
+- Such a body gets 400 if it isn't a JSON object, or if its `decision_id` is null or anything else
+  but a 64-bit integer. Its other fields are ignored, so a misspelled `decision_id` names nothing.
 - If a device has both an approval and a rule, its admission names the approval.
 - A ruling outlasts its operator's account.
 - Every report that's accepted adds a decision, even a repeated one. Idempotency keys are ignored.

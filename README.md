@@ -29,7 +29,8 @@ Once it's up, this sets up a workstation, reports a drive, approves it and asks 
 
     drive='{"class": "storage", "vendor": 7, "model": 9, "serial": "S1"}'
     api $agent POST /agent/reports '{"port": "front", "device": '"$drive}"  # waiting
-    api $admin POST /queue/1/approve
+    api $admin GET /queue                                                   # decision_id is 1
+    api $admin POST /queue/1/approve '{"decision_id": 1}'
     api $agent GET /agent/sightings/1                                       # admitted
     api $agent POST /agent/reports '{"port": "back", "device": '"$drive}"   # waiting
     api $admin GET /decisions/2
@@ -55,7 +56,7 @@ People send their session's token, and agents their key, as a bearer token. The 
 | | `GET /decisions/:id` | A decision, with its rule or ruling and who made that |
 | | `GET /allowlists/:trust`, `/workstations`, `/workstations/:id/ports`, `/accounts` | Lists them |
 | | `POST /password`, `/logout` | The first takes `old_password`, `new_password` |
-| Operator | `POST /queue/:id/approve`, `/queue/:id/deny` | Rules on a waiting sighting |
+| Operator | `POST /queue/:id/approve`, `/queue/:id/deny` | Rules on a waiting sighting. Send the `decision_id` that the queue showed, so that a retry can't undo a withdrawal |
 | | `POST /rulings/:id/withdraw` | Takes a ruling back |
 | Admin | `PUT`, `DELETE /allowlists/:trust/:class` | Adds or removes a class |
 | | `POST /workstations` | `name` |

@@ -231,5 +231,12 @@ pub Migrations is db.Schema {
       "index_decision_by_status",
       "create index concurrently if not exists decision_by_status on decision (status, id)",
     ),
+    db.step(
+      "index_decision_with_ruling",
+      """
+        create index concurrently if not exists decision_with_ruling on decision (sighting_id, id)
+          where ruling_id is not null
+        """,
+    ),
   ]
 }

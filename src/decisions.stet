@@ -55,7 +55,9 @@ fn decide_now(edit tx: Tx, sighting: Sighting) -> (PortTrust, Decision) {
       and (last Tx.all<Ruling> returned found_rulings and found_rulings == rulings)
   }
 
-  claim if succeeds { last admission.decide returned decision and decision == result.1 }
+  claim if succeeds {
+    last admission.decide returned decision and decision == result.1
+  }
 
   port_trust = trust_of(edit tx, sighting.port)
   rules = tx.all<Rule>(

@@ -1,7 +1,8 @@
 // The queue of devices that wait for a person, and operators' rulings on them.
 import error
+import json { Json }
 import server/db { Page, Tx }
-import server/http
+import server/http { Body, Later }
 import server/row
 import server/verbs { Verbs }
 import ./access { Auditor, Operator, Paging }
@@ -10,8 +11,11 @@ import ./decisions { Sighting, Standing }
 
 pub fn add_routes(edit router: http.Router<Text>) {
   router.read("GET /queue", list_queue)
-  router.change("POST /queue/:id/approve", approve)
-  router.change("POST /queue/:id/deny", deny)
+  router.with(http.Options { ignores_unknown_names: true }, group => {
+    group.change("POST /queue/:id/approve", approve)
+    group.change("POST /queue/:id/deny", deny)
+  })
+
   router.change("POST /rulings/:id/withdraw", withdraw)
 }
 
@@ -23,23 +27,61 @@ fn list_queue(_: Auditor, filter: Filter, paging: Paging) -> Page<Standing> {
   db.page<Standing>(decisions.standings(waiting), "id", paging.page())
 }
 
-fn approve(operator: Operator, edit tx: Tx, id: Int) -> Standing {
-  add_ruling(operator, edit tx, id, :approved)
+// The decision that the operator saw in the queue. A null is refused, since a client that sends
+// one has lost the id that it meant to send.
+data Seen { decision_id: Int? = none }
+Seen is Json { null_is_none = false }
+
+fn read_if_sent(body: Body, seen: Later<Seen>) -> Seen {
+  if body.bytes.is_empty() { Seen {} } else { seen.read() }
 }
 
-fn deny(operator: Operator, edit tx: Tx, id: Int) -> Standing {
-  add_ruling(operator, edit tx, id, :denied)
+fn approve(operator: Operator, edit tx: Tx, id: Int, body: Body, seen: Later<Seen>) -> Standing {
+  add_ruling(operator, edit tx, id, :approved, read_if_sent(body, seen))
+}
+
+fn deny(operator: Operator, edit tx: Tx, id: Int, body: Body, seen: Later<Seen>) -> Standing {
+  add_ruling(operator, edit tx, id, :denied, read_if_sent(body, seen))
 }
 
 // Only a waiting device can be ruled on, so nobody overturns a colleague without knowing it.
-fn add_ruling(operator: Operator, edit tx: Tx, sighting_id: Int, verdict: Verdict) -> Standing {
+fn add_ruling(
+  operator: Operator,
+  edit tx: Tx,
+  sighting_id: Int,
+  verdict: Verdict,
+  seen: Seen,
+) -> Standing {
   sighting = error.found(tx.find_for_update<Sighting>(operator.sightings(), sighting_id))
   if sighting.status != :waiting { fail error.conflict(code: "not_waiting") }
+  if seen.decision_id is some(id) and is_stale(edit tx, sighting.id, id) {
+    fail error.conflict(code: "stale")
+  }
+
   tx.execute("""
     insert into {operator.rulings()} (sighting_id, verdict, made_by)
     values ({sighting.id}, {verdict}, {operator.caller.id})
     """)
   decisions.decide_again(edit tx, operator.sightings(), sighting)
+}
+
+// Says whether a waiting sighting lacks this decision, or has had a ruling made or withdrawn since.
+//
+// Every decision names the ruling that's in force, and a ruling makes one at once. A waiting
+// sighting has none in force, so one that's named by this decision or a later one has since been
+// withdrawn. Ids give the order even where the clock has been set back.
+fn is_stale(edit tx: Tx, sighting_id: Int, decision_id: Int) -> Bool {
+  named = tx.one<Int>(
+    "select id from {access.decisions()} where id = {decision_id} and sighting_id = {sighting_id}"
+  )
+
+  // The `any` and the order keep Postgres to the index, as in audit.newest_matches.
+  last_ruled = tx.one<Int>("""
+    select id from {access.decisions()}
+    where sighting_id = any(array[{sighting_id}]) and ruling_id is not null
+    order by sighting_id desc, id desc limit 1
+    """)
+  named is none or (last_ruled is some(id) and id >= decision_id)
 }
 
 // The device is decided again at once, as if it had never been ruled on.

@@ -184,3 +184,44 @@ test "a ruling has to name a decision of its own sighting, and no other's ruling
     expect bench.olga.post(path, naming(front.int_at("decision_id"))).status() == 200
   })
 }
+
+test "a ruling's body may leave the decision out, but not garble it" {
+  action = each("approve", "deny")
+  with_lab(bench => {
+    id = plug_in(bench.agent, "front").int_at("id")
+    path = "/queue/{id}/{action}"
+    for bad in [`"1"`, "1.5", "null", "true", "[1]", "1,", `1,"decision_id":1`] {
+      expect bench.olga.post(path, "\{\"decision_id\":{bad}\}").status() == 400
+    }
+
+    expect bench.olga.post(path, "decision_id=1", :form).status() == 400
+    expect polled_status(bench.agent, id) == "waiting"
+
+    // Each of these comes after a withdrawal, apart from the first.
+    for body in ["", "", "\{\}", `{"note":"looks fine"}`] {
+      ruling_id = bench.olga.post(path, body).int_at("ruling_id")
+      expect bench.olga.post("/rulings/{ruling_id}/withdraw", "").status() == 200
+    }
+
+    expect_conflict(bench.olga.post(path, `{"note":"looks fine","decision_id":1}`), "stale")
+  })
+}
+
+test "however retries race with a withdrawal, the withdrawal stands" {
+  with_lab(bench => {
+    waiting = plug_in(bench.agent, "front")
+    (id, seen) = (waiting.int_at("id"), naming(waiting.int_at("decision_id")))
+    ruling_id = bench.olga.post("/queue/{id}/approve", seen).int_at("ruling_id")
+    statuses = simulate(only: [], () => {
+      tasks.map_index(4, i => match i {
+        0 => bench.root.post("/rulings/{ruling_id}/withdraw", "").status()
+        1 => bench.olga.post("/queue/{id}/approve", seen).status()
+        2 => bench.olga.post("/queue/{id}/deny", seen).status()
+        else => plug_in(bench.agent, "front").status()
+      })
+    })
+
+    expect statuses == [200, 409, 409, 200]
+    expect polled_status(bench.agent, id) == "waiting"
+  })
+}

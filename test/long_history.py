@@ -1,5 +1,5 @@
 #!/usr/bin/env python3
-"""Checks that no search or list slows down as other devices' decisions pile up.
+"""Checks that no search, list or ruling slows down as decisions pile up.
 
 It counts the rows that Postgres reads, which doesn't depend on the machine's speed.
 """
@@ -36,8 +36,8 @@ def repeat_reports(device_class, times):
     sql(f"""
         alter table decision disable trigger user;
         alter table sighting disable trigger user;
-        insert into decision (sighting_id, status, rule_id, trust, trust_set_by)
-          select sighting_id, decision.status, rule_id, trust, trust_set_by
+        insert into decision (sighting_id, status, rule_id, ruling_id, trust, trust_set_by)
+          select sighting_id, decision.status, rule_id, ruling_id, trust, trust_set_by
           from generate_series(1, {times}) n, sighting join decision on decision.id = decision_id
           where class = '{device_class}' order by n;
         update sighting set decision_id = (select max(id) from decision where sighting_id = sighting.id);
@@ -130,6 +130,24 @@ def check_every_list(admin, agent):
     assert not too_many, f"{len(too_many)} of {len(counts)} lists read too many decisions: {too_many}"
 
 
+def check_ruling_on_an_old_decision():
+    """Nobody has ruled on the scanner. Finding that mustn't read its history, or an approved device's."""
+    with running(copies=2):
+        admin = log_in_admin()
+        agent = add_agent(admin, "office")
+        scanner = report(agent, "scanner", "waiting")
+        call(0, admin, "POST", f"/queue/{report(agent, 'printer', 'approved')['id']}/approve")
+    for device_class in ["scanner", "printer"]:
+        repeat_reports(device_class, 3 * REPEATS)
+
+    before = rows_read()
+    with running(copies=1):
+        call(0, admin, "POST", f"/queue/{scanner['id']}/approve", {"decision_id": scanner["decision_id"]})
+    count = rows_read() - before
+    assert 0 < count <= MOST_ROWS, f"read {count} decisions to approve a device"
+
+
+check_ruling_on_an_old_decision()
 with running(copies=2):
     admin_token = log_in_admin()
     agent_key = make_history(admin_token)
