@@ -225,3 +225,21 @@ test "however retries race with a withdrawal, the withdrawal stands" {
     expect polled_status(bench.agent, id) == "waiting"
   })
 }
+
+test "the queue shows a port's trust as it is now, and decisions keep what it was" {
+  with_lab(bench => {
+    waiting = plug_in(bench.agent, "front")
+    (id, decision_id) = (waiting.int_at("id"), waiting.int_at("decision_id"))
+    bench.rate_port("front", "untrusted")
+
+    queue = bench.olga.get("/queue")
+    expect queue.text_at("items.0.trust") == "untrusted"
+    expect queue.int_at("items.0.decision_id") == decision_id
+    expect bench.olga.get("/decisions/{decision_id}").text_at("decision.trust") == "trusted"
+    expect bench.agent.get("/agent/sightings/{id}").text_at("trust") == "trusted"
+    expect bench.olga.get("/decisions?sighting_id={id}").int_at("items.size") == 1
+
+    // Nothing else in the queue's item differs from what the agent was told.
+    expect queue.json_at("items.0") == waiting.body.replace("trusted", "untrusted")
+  })
+}
