@@ -103,6 +103,17 @@ fn Model.oldest_waiting(self) -> Plug? {
   @sightings.keys().first_where(plug => @sightings[plug].status == "waiting")
 }
 
+fn Model.level_of(self, socket: Socket) -> Level {
+  @ratings.get(socket).map(given => given.0) else :untrusted
+}
+
+// Operators are shown each port's level now, whatever it was at the decision.
+fn Model.queue(self) -> List<Sighting> {
+  @sightings
+    .map((plug, one) => Sighting { ..copy one, trust: @level_of(plug.socket).name })
+    .filter(one => one.status == "waiting")
+}
+
 // Returns the code that a ruling is refused with, if it is. `seen` is the decision that it names.
 fn Model.refusal(self, plug: Plug, seen: Decision?) -> Text? {
   sighting = @sightings[plug]
@@ -117,7 +128,7 @@ fn Model.refusal(self, plug: Plug, seen: Decision?) -> Text? {
 fn Model.expect_decision(edit self, plug: Plug, reply: Reply) {
   Plug { socket, gadget } = plug
   rating = @ratings.get(socket)
-  level = rating.map(given => given.0) else :untrusted
+  level = @level_of(socket)
   ruling_id = @rulings_in_force.get(plug)
   rule_id = if ruling_id is none { @rules_in_force.get((level, gadget.class)) } else { none }
   status: Text = match ruling_id {
@@ -299,8 +310,7 @@ fn listed<T: Json + Owned>(client: TestClient, path: Str) -> List<T> {
 
 fn Run.expect_same_sightings(self) {
   sightings = @model.sightings.values()
-  expect listed<Sighting>(@people["audrey"], "/queue")
-    == sightings.filter(one => one.status == "waiting")
+  expect listed<Sighting>(@people["audrey"], "/queue") == @model.queue()
   for name, agent in @agents {
     own = sightings.filter(one => one.workstation == name)
     expect listed<Sighting>(agent, "/agent/sightings") == own
@@ -410,4 +420,15 @@ test "the server agrees with the model on which decisions a ruling may name" {
     :restart,
     :rule_naming_each_decision(:olga, is_approval: true),
   ])
+}
+
+test "the queue agrees with the model as each port goes through every level" {
+  set_time_limit(2m)
+  var steps: List<Step> = Socket.all.map(socket => Step.report(Plug { socket, gadget: :drive }))
+  for socket in Socket.all {
+    for level in [Level.trusted, :untrusted, :limited] { steps.push(:rate(:root, socket, level)) }
+    steps.push(:report_all_again)
+  }
+
+  expect_agreement(steps)
 }
