@@ -7,8 +7,7 @@
 - **Does a denial outrank an allowlist?** The spec doesn't say. Here it does: a device that was
   denied on a port stays blocked there, even if its class is allowed later.
 - **Does an approval outlast a change of its port's trust?** Here it does, since it's still that
-  exact device on that exact port. The queue shows the level at the device's last decision, so an
-  operator can see `trusted` for a port that has since been lowered.
+  exact device on that exact port.
 - **Should an operator be able to deny a device that a rule admits?** Here they get 409, so a stolen
   drive can only be blocked by removing its whole class, or lowering its port's trust.
 - **Should an admission expire if it isn't reported again?** Here it doesn't.
@@ -39,6 +38,8 @@
 
 ## Other rules
 - A port is a name on one workstation. It's untrusted until an admin rates it.
+- Rating a port makes no decision. The queue shows the new level at once, while decisions, and what
+  agents are told, keep the level at which they were decided.
 - Allowlists are independent: a class that untrusted ports admit isn't thereby admitted on trusted ones.
 - A device is its class, vendor, model and serial together. Serials are compared exactly.
 - The names of classes, ports and workstations are 1 to 64 of `a-z`, `0-9`, `_`, `-`, `.` and `:`.

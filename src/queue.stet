@@ -1,12 +1,13 @@
 // The queue of devices that wait for a person, and operators' rulings on them.
 import error
 import json { Json }
+import sql { Row }
 import server/db { Page, Tx }
 import server/http { Body, Later }
 import server/row
 import server/verbs { Verbs }
 import ./access { Auditor, Operator, Paging }
-import ./admission { Verdict }
+import ./admission { Device, Status, Trust, Verdict }
 import ./decisions { Sighting, Standing }
 
 pub fn add_routes(edit router: http.Router<Text>) {
@@ -21,10 +22,30 @@ pub fn add_routes(edit router: http.Router<Text>) {
 
 data Filter is http.Query { workstation_id: Int? = none }
 
-fn list_queue(_: Auditor, filter: Filter, paging: Paging) -> Page<Standing> {
+// Unlike a Standing's, this `trust` is the port's level now, since that's what a ruling is made on.
+data Waiting is Json, Row {
+  id: Int,
+  workstation: Text,
+  port: Text,
+  device: Device,
+  trust: Trust,
+  status: Status,
+  decision_id: Int,
+  reported_at: Moment,
+}
+
+fn list_queue(_: Auditor, filter: Filter, paging: Paging) -> Page<Waiting> {
   var waiting = access.sightings().where("status = 'waiting'")
   if filter.workstation_id is some(id) { waiting = waiting.where("workstation_id = {id}") }
-  db.page<Standing>(decisions.standings(waiting), "id", paging.page())
+  rows: sql.Rows<Waiting> = """
+    select sighting.id, workstation.name as workstation, sighting.port, class, vendor, model, serial,
+      coalesce(port.trust, 'untrusted') as trust, sighting.status, decision.id as decision_id, reported_at
+    from {waiting}
+    join {access.workstations()} on workstation.id = sighting.workstation_id
+    join {access.decisions()} on decision.id = sighting.decision_id
+    left join {access.ports()} on port.workstation_id = sighting.workstation_id and port.name = sighting.port
+    """
+  db.page<Waiting>(rows, "id", paging.page())
 }
 
 // The decision that the operator saw in the queue. A null is refused, since a client that sends
