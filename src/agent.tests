@@ -276,3 +276,23 @@ test "a revocation that's due lets no other device's report past the allowance" 
     expect plug_in(bench.agent, "side").text_at("status") == "waiting"
   })
 }
+
+test "a rule admits a keyboard that has no serial" {
+  with_lab(bench => {
+    rule_id = bench.allow("untrusted", "keyboard")
+    keyboard = device_json("keyboard", vendor: 1, model: 2, serial: "")
+    first = send_report(bench.agent, "back", keyboard)
+    expect first.status() == 200 and first.json_at("device") == keyboard
+    expect first.text_at("status") == "admitted" and first.int_at("rule_id") == rule_id
+    expect send_report(bench.agent, "back", keyboard).int_at("id") == first.int_at("id")
+
+    spaced = send_report(bench.agent, "back", keyboard.replace(`""`, `" "`))
+    expect spaced.int_at("id") != first.int_at("id")
+    for bad in [keyboard.replace(`""`, "null"), keyboard.replace(`,"serial":""`, "")] {
+      expect send_report(bench.agent, "back", bad).status() == 400
+    }
+
+    // An empty filter lets all three decisions through.
+    expect bench.olga.get("/decisions?serial=").int_at("items.size") == 3
+  })
+}

@@ -243,3 +243,31 @@ test "the queue shows a port's trust as it is now, and decisions keep what it wa
     expect queue.json_at("items.0") == waiting.body.replace("trusted", "untrusted")
   })
 }
+
+test "a device that has no serial can be denied, but never approved" {
+  with_lab(bench => {
+    waiting = plug_in(bench.agent, "back", serial: "")
+    expect waiting.status() == 200 and waiting.text_at("status") == "waiting"
+    id = waiting.int_at("id")
+    before = saved_rows()
+    for body in ["", naming(waiting.int_at("decision_id")), naming(99)] {
+      expect_conflict(bench.olga.post("/queue/{id}/approve", body), "no_serial")
+    }
+
+    expect saved_rows() == before
+
+    drive_id = plug_in(bench.agent, "back").int_at("id")
+    expect bench.olga.post("/queue/{drive_id}/approve", "").text_at("status") == "admitted"
+    expect plug_in(bench.agent, "back", serial: "").text_at("status") == "waiting"
+
+    denied = bench.olga.post("/queue/{id}/deny", "")
+    expect denied.status() == 200 and denied.text_at("status") == "denied"
+    expect polled_status(bench.agent, drive_id) == "admitted"
+    expect_conflict(bench.olga.post("/queue/{id}/approve", ""), "not_waiting")
+
+    rule_id = bench.allow("untrusted", "storage")
+    expect plug_in(bench.agent, "back", serial: "").text_at("status") == "denied"
+    withdrawn = bench.olga.post("/rulings/{denied.int_at("ruling_id")}/withdraw", "")
+    expect withdrawn.text_at("status") == "admitted" and withdrawn.int_at("rule_id") == rule_id
+  })
+}
