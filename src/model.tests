@@ -25,6 +25,7 @@ table Gadget   | class: Class | vendor: Int | model: Int | serial: Str {
   swapped      | :storage     | 9           | 7          | "S1"
   lower_case   | :storage     | 7           | 9          | "s1"
   padded       | :storage     | 7           | 9          | "S1 "
+  no_serial    | :storage     | 7           | 9          | ""
 }
 
 table Socket   | workstation: Str | port: Str {
@@ -115,9 +116,10 @@ fn Model.queue(self) -> List<Sighting> {
 }
 
 // Returns the code that a ruling is refused with, if it is. `seen` is the decision that it names.
-fn Model.refusal(self, plug: Plug, seen: Decision?) -> Text? {
+fn Model.refusal(self, plug: Plug, is_approval: Bool, seen: Decision?) -> Text? {
   sighting = @sightings[plug]
   if sighting.status != "waiting" { return "not_waiting" }
+  if is_approval and plug.gadget == :no_serial { return "no_serial" }
 
   decision = try seen
   is_outdated = @outdated.get(plug) is some(earlier) and earlier.has(decision)
@@ -253,7 +255,7 @@ fn Run.rule_on(
   (action, verdict) = if is_approval { ("approve", "approved") } else { ("deny", "denied") }
   body = seen.map(decision => naming(decision.id)) else ""
   reply = @people[operator.name].post("/queue/{sighting.id}/{action}", body)
-  if @model.refusal(plug, seen) is some(code) { return expect_conflict(reply, code) }
+  if @model.refusal(plug, is_approval, seen) is some(code) { return expect_conflict(reply, code) }
 
   expect reply.status() == 200
   id = reply.int_at("ruling_id")
@@ -431,4 +433,23 @@ test "the queue agrees with the model as each port goes through every level" {
   }
 
   expect_agreement(steps)
+}
+
+test "the server agrees with the model on a device that has no serial" {
+  set_time_limit(2m)
+  unit = Plug { socket: :first_front, gadget: :no_serial }
+  expect_agreement([
+    :report_and_rule(Plug { ..unit, gadget: :drive }, :olga, is_approval: true),
+    :report_and_rule(unit, :olga, is_approval: true),
+    :rule_naming_each_decision(:otto, is_approval: false),
+    :withdraw_oldest(:olga),
+    :withdraw_oldest(:olga),
+    :rule_on_oldest_waiting(:otto, is_approval: false),
+    :rule_naming_each_decision(:otto, is_approval: true),
+    :toggle_class(:root, :untrusted, :storage),
+    :report_and_rule(unit, :olga, is_approval: true),
+    :toggle_class(:root, :untrusted, :storage),
+    :restart,
+    :report_and_rule(unit, :olga, is_approval: false),
+  ])
 }
