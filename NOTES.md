@@ -16,7 +16,6 @@
   that allowance. A workstation's list of keys says who made each.
 - **Should a new account have to change its first password?** Here it needn't, so the admin who chose
   it can make rulings in that person's name until they do.
-- **May a device have no serial?** Here its report is refused, even if its class is allowed.
 - **Is everything kept for good?** Here it is. Nothing trims the decisions, and a waiting device stays
   in the queue after it's unplugged. One workstation can add 86,400 of each a day, on each copy.
 
@@ -35,6 +34,7 @@
 8. A decision is dated while the rule or ruling that it names was in force, unless the database's
    clock is set back.
 9. A request that names a decision never overturns a ruling or a withdrawal made after that decision.
+10. No approval ever admits a device that has no serial.
 
 ## Other rules
 - A port is a name on one workstation. It's untrusted until an admin rates it.
@@ -43,7 +43,11 @@
 - Allowlists are independent: a class that untrusted ports admit isn't thereby admitted on trusted ones.
 - A device is its class, vendor, model and serial together. Serials are compared exactly.
 - The names of classes, ports and workstations are 1 to 64 of `a-z`, `0-9`, `_`, `-`, `.` and `:`.
-  Vendor and model numbers are 0 to 4,294,967,295. A serial is 1 to 255 characters, with no NUL.
+  Vendor and model numbers are 0 to 4,294,967,295. A serial is up to 255 characters, with no NUL.
+- An empty serial means that the device has none, and one that's missing or null gets 400. Such
+  devices with the same class, vendor and model on one port are one sighting. A rule admits it as
+  usual, and it can be denied, but approving it gets 409 `no_serial`.
+- An empty `?serial=` filters nothing, so it doesn't find the devices that have none.
 - A port or a class that's named `.` or `..` can't go in a path, so it can't be rated or allowed.
 - A ruling or its withdrawal takes effect at once. Adding a class, like removing one, takes effect
   at each device's next report.
@@ -52,7 +56,8 @@
 - An approval or a denial that names a decision gets 409 `stale`, and changes nothing, if that isn't
   a decision of its sighting, or if a ruling on the sighting was made or withdrawn after it. Reports
   alone never make it stale. One that names no decision is never stale.
-- Such a body gets 400 if it isn't a JSON object, or if its `decision_id` is null or anything else
+- A ruling is refused with the first that applies of `not_waiting`, `no_serial` and `stale`.
+- A ruling's body gets 400 if it isn't a JSON object, or if its `decision_id` is null or anything else
   but a 64-bit integer. Its other fields are ignored, so a misspelled `decision_id` names nothing.
 - If a device has both an approval and a rule, its admission names the approval.
 - A ruling outlasts its operator's account.

@@ -48,7 +48,7 @@ People send their session's token, and agents their key, as a bearer token. The 
 |-|-|-|
 | Anyone | `POST /login` | `name`, `password`. Returns a `token` |
 | | `GET /healthz` | Says whether it's up |
-| Agent | `POST /agent/reports` | `port`, `device`. Returns the sighting, with its new decision |
+| Agent | `POST /agent/reports` | `port`, `device`, whose `serial` is `""` if it has none. Returns the sighting, with its new decision |
 | | `GET /agent/sightings`, `/agent/sightings/:id` | Polls for its workstation's decisions |
 | | `GET /agent` | Says which workstation the key is for |
 | Auditor | `GET /queue` | Waiting sightings, in the order first seen, with each port's `trust` now. Filter: `workstation_id` |

@@ -15,11 +15,15 @@ pub type Name = Text
   where 1 <= it.size <= 64 and it.skip(0, name_letters) == it.size,
     "must be 1 to 64 of a-z, 0-9, _, -, . and :"
 
-pub type Serial = Text where 1 <= it.char_count() <= 255
+// This is empty if the device has none.
+pub type Serial = Text where it.char_count() <= 255
 
 // Two devices are the same only if all four fields are. So a drive that comes back as a keyboard
 // is another device.
 pub data Device is Json, Row { class: Name, vendor: u32, model: u32, serial: Serial }
+
+// With no serial, every unit of a model is the same device, so an approval would admit them all.
+pub fn Device.can_be_approved(self) -> Bool { not @serial.is_empty() }
 
 // Two workstations' ports are different ports, even if they have the same name.
 pub data Port is Json { workstation_id: Int, name: Name }
@@ -67,7 +71,7 @@ pub fn decide(
   rulings: [Ruling],
 ) -> Decision {
   spec is_allowed = any rule in rules { rule.trust == trust and rule.class == device.class }
-  spec is_approved = has_ruling(rulings, device, port, :approved)
+  spec is_approved = has_ruling(rulings, device, port, :approved) and device.serial != ""
   spec is_denied = has_ruling(rulings, device, port, :denied)
 
   claim (result.status() == :admitted) == ((is_allowed or is_approved) and not is_denied)
@@ -75,6 +79,9 @@ pub fn decide(
 
   // If it has both an approval and a rule, its admission names the approval.
   claim (result is :approved(_)) == (is_approved and not is_denied)
+
+  // Whatever the rulings say, only a rule admits a device that has no serial.
+  claim if device.serial == "" and result.status() == :admitted { result is :allowlisted(_) }
 
   // What a decision names is in force, and is about this device.
   claim match result {
@@ -89,7 +96,8 @@ pub fn decide(
     return :denied(denial.id)
   }
 
-  if here.first_where(ruling => ruling.verdict == :approved) is some(approval) {
+  if device.can_be_approved()
+      and here.first_where(ruling => ruling.verdict == :approved) is some(approval) {
     return :approved(approval.id)
   }
 

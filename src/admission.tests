@@ -35,3 +35,12 @@ test "a denial comes before an approval, and an approval before a rule" {
   expect decide(drive, front, :trusted, [allows_drives], [approval, denial]) == :denied(6)
   expect decide(drive, front, :trusted, [allows_drives], [denial, approval]) == :denied(6)
 }
+
+test "a device that has no serial is admitted by a rule, and never by an approval" {
+  unit = Device { ..drive, serial: "" }
+  approves_unit = Ruling { ..approval, device: unit }
+  expect decide(unit, front, :trusted, [], [approves_unit, approval]) == :waiting
+  expect decide(unit, front, :trusted, [allows_drives], [approves_unit]) == :allowlisted(3)
+  expect decide(unit, front, :trusted, [allows_drives], [Ruling { ..denial, device: unit }])
+    == :denied(6)
+}

@@ -100,7 +100,7 @@ test "a malformed report is refused" {
       ("hub", ""),
       ("7", "-1"),
       ("9", "4294967296"),
-      ("S1", ""),
+      (`"S1"`, "null"),
       ("S1", `S\u0000`),
       ("S1", "x".repeat(256)),
     ] {

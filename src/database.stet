@@ -238,5 +238,14 @@ pub Migrations is db.Schema {
           where ruling_id is not null
         """,
     ),
+    // This isn't ignorable, since an older build can't read a sighting that has no serial.
+    db_rules.on_insert(
+      "approval_needs_a_serial",
+      "ruling",
+      """
+        new.verdict = 'denied'
+          or exists (select 1 from sighting where sighting.id = new.sighting_id and serial <> '')
+        """,
+    ),
   ]
 }

@@ -185,3 +185,17 @@ test "a ruling or its withdrawal is saved only with the decision that it leads t
     expect outcome([deny_the_admitted, denied, stand_by_latest(1)]) == "saved"
   })
 }
+
+test "a device that has no serial can't be given an approval" {
+  (verdict, status, expected) =
+    each(("approved", "admitted", "approval_needs_a_serial"), ("denied", "denied", "saved"))
+  with_lab(bench => {
+    _ = plug_in(bench.agent, "front", serial: "")
+    rule_on_it: sql.Statement = """
+      insert into ruling (sighting_id, verdict, made_by)
+      select 1, {verdict}::verdict, id from st_member limit 1
+      """
+    decision = add_decision(1, "trusted", status, none, 1)
+    expect outcome([rule_on_it, decision, stand_by_latest(1)]) == expected
+  })
+}

@@ -75,6 +75,10 @@ fn add_ruling(
 ) -> Standing {
   sighting = error.found(tx.find_for_update<Sighting>(operator.sightings(), sighting_id))
   if sighting.status != :waiting { fail error.conflict(code: "not_waiting") }
+  if verdict == :approved and not sighting.device.can_be_approved() {
+    fail error.conflict(code: "no_serial")
+  }
+
   if seen.decision_id is some(id) and is_stale(edit tx, sighting.id, id) {
     fail error.conflict(code: "stale")
   }
