@@ -11,7 +11,8 @@ PORTS = [int(os.environ["PORT"]) + i for i in range(2)]
 PASSWORD = "a password for this test"
 
 
-def call(copy, token, method, path, body=None, status=200):
+def send(copy, token, method, path, body=None):
+    """Returns the reply's status and body."""
     headers = {"content-type": "application/json"}
     if token:
         headers["authorization"] = f"Bearer {token}"
@@ -21,8 +22,12 @@ def call(copy, token, method, path, body=None, status=200):
         reply = urllib.request.urlopen(urllib.request.Request(url, data, headers, method=method))
     except urllib.error.HTTPError as refusal:
         reply = refusal
-    text = reply.read()
-    assert reply.status == status, (method, path, reply.status, text)
+    return reply.status, reply.read()
+
+
+def call(copy, token, method, path, body=None, status=200):
+    answered, text = send(copy, token, method, path, body)
+    assert answered == status, (method, path, answered, text)
     return json.loads(text) if text.startswith(b"{") else None
 
 

@@ -2,11 +2,14 @@
 """Runs two copies of the built server on one database, with the largest report and a busy lab."""
 import time
 from concurrent.futures import ThreadPoolExecutor
+from threading import Event
 
-from lab import add_agent, call, log_in_admin, running
+from lab import add_agent, call, log_in_admin, running, send
 
 WORKSTATIONS = 12
 REPORTS_EACH = 40
+LONGEST_SERIAL = "".join(chr(0x20000 + i * 131) for i in range(255))
+LARGEST_DEVICE = {"class": "c" * 64, "vendor": 2**32 - 1, "model": 2**32 - 1, "serial": LONGEST_SERIAL}
 
 
 def count_items(admin, path):
@@ -20,12 +23,46 @@ def count_items(admin, path):
 
 def check_largest_report(admin):
     agent = add_agent(admin, "w" * 64)
-    serial = "".join(chr(0x20000 + i * 131) for i in range(255))
-    device = {"class": "c" * 64, "vendor": 2**32 - 1, "model": 2**32 - 1, "serial": serial}
-    sighting = call(0, agent, "POST", "/agent/reports", {"port": "p" * 64, "device": device})
-    call(1, admin, "POST", f"/queue/{sighting['id']}/approve")
+    sighting = call(0, agent, "POST", "/agent/reports", {"port": "p" * 64, "device": LARGEST_DEVICE})
+    seen = {"note": "x" * 65_000, "decision_id": sighting["decision_id"]}
+    call(1, admin, "POST", f"/queue/{sighting['id']}/approve", seen)
     polled = call(0, agent, "GET", f"/agent/sightings/{sighting['id']}")
-    assert polled["status"] == "admitted" and polled["device"] == device, polled
+    assert polled["status"] == "admitted" and polled["device"] == LARGEST_DEVICE, polled
+
+
+def check_revocation_in_a_flood(admin):
+    """The largest report revokes while others keep its workstation's allowance empty."""
+    agent = add_agent(admin, "flooded")
+    largest = {"port": "p" * 64, "device": LARGEST_DEVICE}
+    rule = f"/allowlists/untrusted/{LARGEST_DEVICE['class']}"
+    call(0, admin, "PUT", rule, status=204)
+    assert call(0, agent, "POST", "/agent/reports", largest)["status"] == "admitted"
+
+    keyboard = {"port": "front", "device": {"class": "keyboard", "vendor": 1, "model": 2, "serial": ""}}
+    is_empty, is_over = Event(), Event()
+
+    def flood():
+        while not is_over.is_set():
+            status, text = send(0, agent, "POST", "/agent/reports", keyboard)
+            assert status in (200, 429), (status, text)
+            if status == 429:
+                is_empty.set()
+
+    with ThreadPoolExecutor(4) as pool:
+        floods = [pool.submit(flood) for _ in range(4)]
+        try:
+            assert is_empty.wait(120)
+            call(1, admin, "DELETE", rule, status=204)
+            revoked = call(0, agent, "POST", "/agent/reports", largest)
+        finally:
+            is_over.set()
+        for job in floods:
+            job.result()
+
+    assert revoked["status"] == "waiting", revoked
+    assert call(1, agent, "GET", f"/agent/sightings/{revoked['id']}") == revoked
+    workstation_id = call(0, agent, "GET", "/agent")["workstation_id"]
+    assert revoked in call(1, admin, "GET", f"/queue?workstation_id={workstation_id}")["items"]
 
 
 def report_from_all(agents, expected):
@@ -56,3 +93,4 @@ with running(copies=2):
     token = log_in_admin()
     check_largest_report(token)
     check_busy_lab(token)
+    check_revocation_in_a_flood(token)
