@@ -1,24 +1,5 @@
 # Notes
 
-## Open questions
-- **Whose "next report" revokes an admission?** It's taken to be the next report of that device on
-  that port. So a device that stays plugged in stays admitted until its agent reports it again.
-  To bound that time, have agents repeat their reports. A change of a port's trust works the same way.
-- **Does a denial outrank an allowlist?** The spec doesn't say. Here it does: a device that was
-  denied on a port stays blocked there, even if its class is allowed later.
-- **Does an approval outlast a change of its port's trust?** Here it does, since it's still that
-  exact device on that exact port.
-- **Should an operator be able to deny a device that a rule admits?** Here they get 409, so a stolen
-  drive can only be blocked by removing its whole class, or lowering its port's trust.
-- **Should an admission expire if it isn't reported again?** Here it doesn't.
-- **Should disabling an admin revoke the agents' keys that they made?** Here it doesn't, since that
-  would cut off their workstations. But an admin who kept a key can still report with it, and use up
-  that allowance. A workstation's list of keys says who made each.
-- **Should a new account have to change its first password?** Here it needn't, so the admin who chose
-  it can make rulings in that person's name until they do.
-- **Is everything kept for good?** Here it is. Nothing trims the decisions, and a waiting device stays
-  in the queue after it's unplugged. One workstation can add 86,400 of each a day, on each copy.
-
 ## What must always hold
 1. A device is admitted only if its class is on the allowlist for its port's trust level, or an
    operator has approved that exact device on that exact port.
@@ -49,10 +30,15 @@
   usual, and it can be denied, but approving it gets 409 `no_serial`.
 - An empty `?serial=` filters nothing, so it doesn't find the devices that have none.
 - A port or a class that's named `.` or `..` can't go in a path, so it can't be rated or allowed.
-- A ruling or its withdrawal takes effect at once. Adding a class, like removing one, takes effect
-  at each device's next report.
-- Only a waiting device can be ruled on, so the second of two operators gets 409. Any operator may
-  withdraw any ruling, and the device is then decided as if it had never had one.
+- A ruling or its withdrawal takes effect at once. Adding or removing a class, or rating a port,
+  takes effect at each device's next report.
+- A device's "next report" is that device's on that port, and admissions don't expire. So one that
+  stays plugged in stays admitted until its agent reports it again.
+- A denial outranks an allowlist, even one that gets the device's class later.
+- An approval outlasts a change of its own port's trust.
+- Only a waiting device can be ruled on. So the second of two operators gets 409 `not_waiting`, and
+  so does one who denies a device that a rule admits.
+- Any operator may withdraw any ruling, and the device is then decided as if it had never had one.
 - An approval or a denial that names a decision gets 409 `stale`, and changes nothing, if that isn't
   a decision of its sighting, or if a ruling on the sighting was made or withdrawn after it. Reports
   alone never make it stale. One that names no decision is never stale.
@@ -67,7 +53,11 @@
   stands at `admitted` and would now be anything else. That one is decided and saved as usual. One
   that would only be admitted by another rule gets 429.
 - Accounts are disabled, and never deleted. An admin can't disable their own, or change its role.
+- Disabling an admin leaves the agents' keys that they made.
+- A new account needn't change its first password.
 - Accounts' names may be in any script, so two can look alike.
 - Nobody can reset a password: disable the account and add another. To add an admin without signing
   in, start the server with a new `ADMIN_NAME`.
 - A session lasts 12 hours.
+- Everything is kept for good. Nothing trims the decisions, and a waiting device stays in the queue
+  after it's unplugged.

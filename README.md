@@ -16,6 +16,9 @@ run `tmp/main` itself. `HOST` and `PORT` say where it listens, and `HOSTS` lists
 answers to. Several copies can share a database, but decisions are saved one at a time, so more
 copies don't take more reports a second.
 
+When an admin leaves, disable their account, and replace the agents' keys that they made, which go on
+working until they're revoked. A workstation's list of keys says who made each.
+
 Once it's up, this sets up a workstation, reports a drive, approves it and asks why it's admitted:
 
     api() { curl -s -H "Authorization: Bearer $1" -X "$2" "127.0.0.1:8080$3" ${4:+--json "$4"}; }
@@ -67,7 +70,7 @@ People send their session's token, and agents their key, as a bearer token. The 
 | | `PUT /accounts/:id/role`, `POST /accounts/:id/disable`, `/accounts/:id/enable` | The first takes `role` |
 
 Lists other than accounts and keys come as `items`, up to 100 at a time. Pass a page's `next` as
-`?after=` for the rest. NOTES.md has the finer rules, and the open questions.
+`?after=` for the rest. NOTES.md has the finer rules.
 
 ## What's proved, and what isn't
 **Proved** of the decision function, for any rules and rulings that it's given:

@@ -1,5 +1,5 @@
 import tasks
-import server/scenarios { wait }
+import server/scenarios { move_clock, wait }
 import server/test_db
 import ./lab {
   Lab, device_json, new_agent, new_workstation, plug_in, polled_status, saved_rows, send_report,
@@ -294,5 +294,16 @@ test "a rule admits a keyboard that has no serial" {
 
     // An empty filter lets all three decisions through.
     expect bench.olga.get("/decisions?serial=").int_at("items.size") == 3
+  })
+}
+
+test "an admission that isn't reported again doesn't expire" {
+  with_lab(bench => {
+    _ = bench.allow("trusted", "storage")
+    id = plug_in(bench.agent, "front").int_at("id")
+    _ = bench.root.delete("/allowlists/trusted/storage")
+    _ = plug_in(bench.agent, "front", serial: "S2")
+    move_clock(24h * 400)
+    expect polled_status(bench.agent, id) == "admitted"
   })
 }
