@@ -66,6 +66,13 @@ fn report(caller: SignedIn<Text>, sent: Report) -> Standing {
 
 // This only reads, so that a flood of refused reports locks no row and uses up no ids.
 fn ends_admission(edit tx: Tx, agent: Agent, sent: Report) -> Bool {
+  claim if succeeds {
+    last Tx.one<Sighting> returned found and match found {
+      some(sighting) => decisions.would_revoke(_, sighting) returned result
+      none => not result
+    }
+  }
+
   device = sent.device
   sighting = tx.one<Sighting>("""
     select * from {agent.sightings()}
