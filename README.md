@@ -75,17 +75,21 @@ Lists other than accounts and keys come as `items`, up to 100 at a time. Pass a 
 ## What's proved, and what isn't
 **Proved** of the decision function, for any rules and rulings that it's given:
 - A device that's denied on a port isn't admitted there. Any other is admitted exactly when its class
-  is allowed at the port's level, or that exact device is approved on that exact port.
+  is allowed at the port's level, or it has a serial and that exact device is approved on that
+  exact port.
+- No approval admits a device that has no serial.
 - Rulings on other ports make no difference to whether a device is admitted, and one approval never
   admits two devices, or one device on two ports.
 - Once a class is off an allowlist, a device that it admitted goes back to waiting when it's next
   decided. Until then its agent is still told `admitted`.
-- An admission names exactly one rule or approval, and that one covers the device. If it has both,
+- An admission names exactly one rule or approval, and that one covers the device. If both cover it,
   it names the approval.
 
 **Proved** of the server:
 - No report succeeds without being decided afresh, by the trust level, rules and rulings that were
   read for it.
+- A report isn't refused for its rate if the sighting that's found for it stands at `admitted`, and
+  the decision function now says otherwise. Finding that sighting is only tested.
 - Every decision that it saves is the decision function's answer.
 - Every route but `POST /login` and `GET /healthz` needs a session or a key. Telling a good one from
   a bad one is only tested.
@@ -98,6 +102,7 @@ trust Stet's server library.
   force and covers it.
 - While a device has a ruling on a port, each new decision there follows it. So no rule admits a
   device that's denied.
+- A device that has no serial is never given an approval.
 - A ruling comes into force, or goes out of it, only together with the decision that follows from that.
 - A new decision becomes its sighting's standing one, which can't be moved back to an older one.
 - No decision is changed or deleted. A rule that one names can only be removed, and such a ruling
@@ -112,11 +117,14 @@ changes what auditors are shown for old decisions too.
   field, even in its serial's case or spacing.
 - Finding the trust level, rules and rulings for a report.
 - That a ruling, rule or rating is saved as it was asked for, in its maker's name.
+- That a request which names a decision never overturns a later ruling or withdrawal.
+- That the queue shows each port's present level.
 - That the saved times put decisions, rules and rulings in the order that they took effect.
 - What the replies show, including whom auditors are told made each rule, ruling and rating.
 - That an auditor's search doesn't read the whole history. Two filters that seldom match together
   can still read all that one of them matches.
-- Which roles may call each route, and the rules on sessions, keys and the rate of reports.
+- Which roles may call each route, the rules on sessions and keys, and that a report past the
+  allowance which ends no admission gets 429 and stores nothing.
 - That an agent learns nothing of another workstation's devices or decisions, apart from how many
   there are, which the ids give away.
 
