@@ -1,5 +1,11 @@
 # Notes
 
+## Open questions
+- Is a block's reply meant to be flat? `revoked` is sent beside the block's own fields, and not
+  beside a field named `block`.
+- Does "all spaces" cover other white space? A reason that's only tabs, line breaks or Unicode's
+  spaces gets 400 too.
+
 ## What must always hold
 1. A device is admitted only if its class is on the allowlist for its port's trust level, or an
    operator has approved that exact device on that exact port.
@@ -8,14 +14,19 @@
    admitted is revoked by its next report, however busy its workstation is.
 4. Every admission names the one rule or approval that made it, and that record is never changed
    or lost.
-5. Only operators approve or deny, and only administrators change allowlists and trust. An agent
-   speaks for its own workstation alone, and sees no other's devices.
+5. Only operators approve, deny or block, and only administrators change allowlists and trust or
+   lift a block. An agent speaks for its own workstation alone, and sees no other's devices. It's
+   never told a block's reason or who made it.
 6. An agent is told the latest decision about a device on a port, and never an earlier one.
 7. While a device is denied on a port, nothing admits it there.
-8. A decision is dated while the rule or ruling that it names was in force, unless the database's
-   clock is set back.
+8. A decision is dated while the rule, ruling or block that it names was in force, unless the
+   database's clock is set back.
 9. A request that names a decision never overturns a ruling or a withdrawal made after that decision.
 10. No approval ever admits a device that has no serial.
+11. While a block is in force, no device that it covers stands admitted anywhere, even one that was
+    reported or approved as the block was being made.
+12. Lifting a block admits only what a rule or an approval in force admits then.
+13. A block's record is never lost, and never changes except to be lifted once.
 
 ## Other rules
 - A port is a name on one workstation. It's untrusted until an admin rates it.
@@ -28,7 +39,7 @@
 - An empty serial means that the device has none, and one that's missing or null gets 400. Such
   devices with the same class, vendor and model on one port are one sighting. A rule admits it as
   usual, and it can be denied, but approving it gets 409 `no_serial`.
-- An empty `?serial=` filters nothing, so it doesn't find the devices that have none.
+- An empty filter filters nothing, so `?serial=` doesn't find the devices that have none.
 - A port or a class that's named `.` or `..` can't go in a path, so it can't be rated or allowed.
 - A ruling or its withdrawal takes effect at once. Adding or removing a class, or rating a port,
   takes effect at each device's next report.
@@ -37,16 +48,32 @@
 - A denial outranks an allowlist, even one that gets the device's class later.
 - An approval outlasts a change of its own port's trust.
 - Only a waiting device can be ruled on. So the second of two operators gets 409 `not_waiting`, and
-  so does one who denies a device that a rule admits.
+  so does one who denies a device that a rule admits, or rules on one that's blocked.
 - Any operator may withdraw any ruling, and the device is then decided as if it had never had one.
 - An approval or a denial that names a decision gets 409 `stale`, and changes nothing, if that isn't
-  a decision of its sighting, or if a ruling on the sighting was made or withdrawn after it. Reports
-  alone never make it stale. One that names no decision is never stale.
+  a decision of its sighting, or if a ruling on the sighting was made or withdrawn after it, even
+  during a block. Reports, blocks and their lifting alone never make it stale. One that names no
+  decision is never stale.
 - A ruling is refused with the first that applies of `not_waiting`, `no_serial` and `stale`.
 - A ruling's body gets 400 if it isn't a JSON object, or if its `decision_id` is null or anything else
   but a 64-bit integer. Its other fields are ignored, so a misspelled `decision_id` names nothing.
 - If a device has both an approval and a rule, its admission names the approval.
-- A ruling outlasts its operator's account.
+- A ruling or a block outlasts its maker's account.
+- A block covers the devices with its vendor, model and exact serial, of any class and on any port.
+  With no `serial` it covers the whole model, and with `""` only the units that have none.
+- A block outranks rules, approvals and denials. Every decision about a covered device is `denied`,
+  and names the oldest block in force that covers it, and no rule or ruling.
+- Rulings stay in force beneath a block. One can be withdrawn, and the new decision names the block.
+- A new block gives one decision to each sighting that it covers and that wasn't already blocked.
+  Lifting one gives a decision to each sighting whose standing decision names it, by the blocks,
+  rulings, rules and trust in force then. No other sighting gets one.
+- Blocking and lifting are each all or nothing, use no workstation's allowance, and leave
+  `reported_at` alone. Each answers within 10 seconds for a model that has 5,000 sightings. Reports,
+  rulings and changes to allowlists or trust wait for it to finish.
+- Blocks may overlap, but one with the same vendor, model and serial (or none given) as a block in
+  force gets 409 `already_blocked`. A second lift gets 409 `already_lifted`.
+- The reason for a block or its lifting is 1 to 500 characters, with no NUL, and not all spaces. It's
+  kept as it was sent. A null or an unknown field in either body gets 400, even for an unknown block.
 - Every report that's accepted adds a decision, even a repeated one. Idempotency keys are ignored.
 - A workstation may send each copy of the server 600 reports at once, and 3,600 an hour. All of its
   keys share that allowance. Past it, a report gets 429 and stores nothing, unless its sighting
