@@ -1,6 +1,6 @@
 import json
-import server/scenarios { Reply, TestClient }
-import ./lab { add_person, new_agent, new_workstation, plug_in, with_lab }
+import server/scenarios { TestClient }
+import ./lab { add_person, ids_in, new_agent, new_workstation, plug_in, with_lab }
 
 with scenarios
 
@@ -36,10 +36,6 @@ test "an admission still names its operator after they and their approval have g
     expect why.text_at("ruling.verdict") == "approved" and not why.contains("rule")
     expect why.text_at("ruling.made_by") == "otto" and why.text_at("ruling.withdrawn_by") == "olga"
   })
-}
-
-fn ids_in(page: Reply) -> List<Int> {
-  List.filled_by(page.int_at("items.size"), i => page.int_at("items.{i}.id"))
 }
 
 test "decisions are listed newest first, and can be filtered" {

@@ -247,5 +247,9 @@ pub Migrations is db.Schema {
           or exists (select 1 from sighting where sighting.id = new.sighting_id and serial <> '')
         """,
     ),
+    db.step(
+      "index_sighting_by_model",
+      "create index concurrently if not exists sighting_by_model on sighting (vendor, model, id)",
+    ),
   ]
 }

@@ -66,6 +66,10 @@ pub fn polled_status(agent: TestClient, sighting_id: Int) -> Text {
   agent.get("/agent/sightings/{sighting_id}").text_at("status")
 }
 
+pub fn ids_in(page: Reply) -> List<Int> {
+  List.filled_by(page.int_at("items.size"), i => page.int_at("items.{i}.id"))
+}
+
 // An admin, an operator, and the agent of a workstation whose port "front" is trusted.
 pub data Lab { root: TestClient, olga: TestClient, workstation_id: Int, agent: TestClient }
 

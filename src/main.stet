@@ -17,6 +17,7 @@ import ./audit
 import ./database
 import ./decisions
 import ./queue
+import ./sightings
 import ./workstations
 
 // No route saves a decision in any other way, so the claims of decide_again cover them all.
@@ -38,6 +39,7 @@ fn add_routes(edit router: http.Router<Text>) {
   agent.add_routes(edit router)
   allowlists.add_routes(edit router)
   queue.add_routes(edit router)
+  sightings.add_routes(edit router)
   audit.add_routes(edit router)
   router.health("/healthz", () => true)
 }

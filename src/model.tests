@@ -312,6 +312,7 @@ fn listed<T: Json + Owned>(client: TestClient, path: Str) -> List<T> {
 
 fn Run.expect_same_sightings(self) {
   sightings = @model.sightings.values()
+  expect listed<Sighting>(@people["audrey"], "/sightings") == sightings
   expect listed<Sighting>(@people["audrey"], "/queue") == @model.queue()
   for name, agent in @agents {
     own = sightings.filter(one => one.workstation == name)
