@@ -34,89 +34,121 @@ fn Outcome.of(decision: Decision) -> Outcome {
 }
 
 data PortTrust is Row { trust: Trust, trust_set_by: Text? }
+data Rating is Row { port: Port, port_trust: PortTrust }
+data NewDecision { sighting_id: Int, outcome: Outcome, port_trust: PortTrust }
 
-// A port that no admin has rated is untrusted.
-fn trust_of(edit tx: Tx, port: Port) -> PortTrust {
-  tx.one<PortTrust>("""
-    select trust, set_by as trust_set_by from {access.ports()}
-    where workstation_id = {port.workstation_id} and name = {port.name}
-    """)
-    else PortTrust { trust: :untrusted, trust_set_by: none }
-}
+// What's in force that could bear on some sightings.
+data Grounds { ratings: List<Rating>, rules: List<Rule>, rulings: List<Ruling> }
 
-// Decides about a sighting by what's in force now, and saves nothing.
-fn decide_now(edit tx: Tx, sighting: Sighting) -> (PortTrust, Decision) {
-  // The decision function is asked about this sighting, with what this call has just read.
-  claim before admission.decide(device, port, trust, rules, rulings) {
-    device == sighting.device
-      and port == sighting.port
-      and (last trust_of(_, sighting.port) returned found and found.trust == trust)
-      and (last Tx.all<Rule> returned found_rules and found_rules == rules)
-      and (last Tx.all<Ruling> returned found_rulings and found_rulings == rulings)
-  }
-
+fn read_grounds(edit tx: Tx, sightings: [Sighting]) -> Grounds {
   claim if succeeds {
-    last admission.decide returned decision and decision == result.1
+    (last Tx.all<Rating> returned ratings and ratings == result.ratings)
+      and (last Tx.all<Rule> returned rules and rules == result.rules)
+      and (last Tx.all<Ruling> returned rulings and rulings == result.rulings)
   }
 
-  port_trust = trust_of(edit tx, sighting.port)
-  rules = tx.all<Rule>(
-    "select * from {access.rules()} where class = {sighting.device.class} and removed_at is null"
-  )
+  ids = sightings.map(sighting => sighting.id)
+  workstation_ids = sightings.map(sighting => sighting.port.workstation_id)
+  port_names = sightings.map(sighting => "{sighting.port.name}")
+  classes = sightings.map(sighting => "{sighting.device.class}")
+  ratings = tx.all<Rating>("""
+    select workstation_id, name as port, trust, set_by as trust_set_by from {access.ports()}
+    where workstation_id in ({workstation_ids}) and name in ({port_names})
+    """)
+  rules =
+    tx.all<Rule>("select * from {access.rules()} where class in ({classes}) and removed_at is null")
   rulings = tx.all<Ruling>("""
     select ruling.id, verdict, workstation_id, port, class, vendor, model, serial
     from {access.rulings()} join {access.sightings()} on sighting.id = ruling.sighting_id
-    where sighting_id = {sighting.id} and withdrawn_at is null
+    where sighting_id in ({ids}) and withdrawn_at is null
     """)
+  Grounds { ratings, rules, rulings }
+}
 
-  decision = admission.decide(sighting.device, sighting.port, port_trust.trust, rules, rulings)
-  (port_trust, decision)
+// A port that no admin has rated is untrusted.
+fn Grounds.trust_of(self, port: Port) -> PortTrust {
+  claim @ratings.has(Rating { port, port_trust: result })
+    or (result.trust == :untrusted and every rating in @ratings { rating.port != port })
+
+  @ratings.first_where(rating => rating.port == port)?.port_trust
+    else PortTrust { trust: :untrusted, trust_set_by: none }
+}
+
+fn Grounds.decide(self, sighting: Sighting) -> NewDecision {
+  // The decision function is asked about this sighting, at its own port's level.
+  claim result.sighting_id == sighting.id and result.port_trust == @trust_of(sighting.port)
+  claim result.outcome == Outcome.of(
+    admission.decide(sighting.device, sighting.port, result.port_trust.trust, @rules, @rulings)
+  )
+
+  Sighting { id, port, device, .. } = sighting
+  port_trust = @trust_of(port)
+  decision = admission.decide(device, port, port_trust.trust, @rules, @rulings)
+  NewDecision { sighting_id: id, outcome: Outcome.of(decision), port_trust }
 }
 
 // Says whether deciding about the sighting again would end its admission.
 pub fn would_revoke(edit tx: Tx, sighting: Sighting) -> Bool {
   claim if succeeds {
     if sighting.status == :admitted {
-      last decide_now(_, sighting) returned found and result == (found.1.status() != :admitted)
+      last read_grounds(_, asked) returned grounds
+        and asked == [sighting]
+        and result == (grounds.decide(sighting).outcome.status != :admitted)
     } else {
       not result
     }
   }
 
-  sighting.status == :admitted and decide_now(edit tx, sighting).1.status() != :admitted
+  sighting.status == :admitted
+    and read_grounds(edit tx, [sighting]).decide(sighting).outcome.status != :admitted
 }
 
 // Decides about one of `sightings` by what's in force now, and makes that its standing decision.
 pub fn decide_again(edit tx: Tx, sightings: Writable<Sightings>, sighting: Sighting) -> Standing {
-  // What's saved is the decision function's answer, and no call succeeds without saving one.
-  claim before save(_, _, id, _, outcome) {
-    id == sighting.id
-      and (last decide_now(_, sighting) returned found and outcome == Outcome.of(found.1))
+  claim if succeeds {
+    last decide_batch(_, _, batch) returned _ and batch == [sighting]
+  }
+
+  decide_batch(edit tx, sightings, [sighting])
+  row.required(tx.find<Standing>(standings(sightings.read_only()), sighting.id))
+}
+
+// This takes the same few statements, however many sightings there are.
+fn decide_batch(edit tx: Tx, sightings: Writable<Sightings>, batch: [Sighting]) {
+  // Each is decided by what this call has just read, and no call succeeds without saving them.
+  claim before save(_, _, decided) {
+    last read_grounds(_, asked) returned grounds
+      and asked == batch
+      and decided.size == batch.size
+      and every i in 0..batch.size { decided[i] == grounds.decide(batch[i]) }
   }
 
   claim if succeeds { save returned _ }
 
-  (port_trust, decision) = decide_now(edit tx, sighting)
-  save(edit tx, sightings, sighting.id, port_trust, Outcome.of(decision))
-  row.required(tx.find<Standing>(standings(sightings.read_only()), sighting.id))
+  grounds = read_grounds(edit tx, batch)
+  save(edit tx, sightings, batch.map(sighting => grounds.decide(sighting)))
 }
 
-fn save(
-  edit tx: Tx,
-  sightings: Writable<Sightings>,
-  sighting_id: Int,
-  port_trust: PortTrust,
-  outcome: Outcome,
-) {
-  decision_id = row.required(tx.execute_one<Int>("""
+fn save(edit tx: Tx, sightings: Writable<Sightings>, decided: [NewDecision]) {
+  ids = decided.map(one => one.sighting_id)
+  tx.execute("""
     insert into {access.decisions_to_add()} (sighting_id, status, rule_id, ruling_id, trust, trust_set_by)
-    values ({sighting_id}, {outcome.status}, {outcome.rule_id}, {outcome.ruling_id},
-      {port_trust.trust}, {port_trust.trust_set_by})
-    returning id
-    """))
+    select * from unnest(
+      {ids}::bigint[],
+      {decided.map(one => one.outcome.status)}::status[],
+      {decided.map(one => one.outcome.rule_id)}::bigint[],
+      {decided.map(one => one.outcome.ruling_id)}::bigint[],
+      {decided.map(one => one.port_trust.trust)}::trust[],
+      {decided.map(one => one.port_trust.trust_set_by)}::text[])
+    """)
+
+  // The `any` and the order keep Postgres to the index, as in audit.newest_matches.
   tx.must_change("""
-    update {sightings} set decision_id = {decision_id}, status = {outcome.status}
-    where id = {sighting_id}
+    update {sightings} set (decision_id, status) = (
+      select decision.id, decision.status from {access.decisions()}
+      where decision.sighting_id = any(array[sighting.id])
+      order by decision.sighting_id desc, decision.id desc limit 1)
+    where id in ({ids})
     """)
 }
 

@@ -20,9 +20,9 @@ import ./queue
 import ./sightings
 import ./workstations
 
-// No route saves a decision in any other way, so the claims of decide_again cover them all.
+// No route saves a decision in any other way, so the claims of decide_batch cover them all.
 claim never uses access.decisions_to_add except [decisions.save]
-claim never uses decisions.save except [decisions.decide_again]
+claim never uses decisions.save except [decisions.decide_batch]
 
 fn add_routes(edit router: http.Router<Text>) {
   // Only these two answer a caller who has no session or key.
