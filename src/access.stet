@@ -119,6 +119,11 @@ Rulings is tables.Shared { name = "ruling" }
 pub fn rulings() -> sql.Rows<Rulings> { Rulings.rows().read_only() }
 pub fn Operator.rulings(self) -> Writable<Rulings> { Rulings.rows() }
 
+pub type Blocks {}
+Blocks is tables.Shared { name = "block" }
+
+pub fn blocks() -> sql.Rows<Blocks> { Blocks.rows().read_only() }
+
 pub type Decisions {}
 Decisions is tables.Shared { name = "decision" }
 

@@ -39,11 +39,21 @@ pub Verdict is Row
 // An operator's approval or denial of one device on one port.
 pub data Ruling is Row { id: Int, port: Port, device: Device, verdict: Verdict }
 
+// A ban on one device, on every port and as any class. With no serial, it's on the whole model.
+pub data Block is Row { id: Int, vendor: u32, model: u32, serial: Serial? }
+
+fn Block.covers(self, device: Device) -> Bool {
+  @vendor == device.vendor
+    and @model == device.model
+    and (@serial is none or @serial == some(device.serial))
+}
+
 // Only the first two admit the device.
 pub type Decision =
   | allowlisted(rule_id: Int)
   | approved(ruling_id: Int)
   | denied(ruling_id: Int)
+  | blocked(block_id: Int)
   | waiting
 
 // What an agent is told. It enables the device only if that's `admitted`.
@@ -54,31 +64,36 @@ pub Status is Row
 pub fn Decision.status(self) -> Status {
   match self {
     :allowlisted(_) | :approved(_) => :admitted
-    :denied(_) => :denied
+    :denied(_) | :blocked(_) => :denied
     :waiting => :waiting
   }
 }
 
-// Decides about a device on a port that has the level `trust`, by the rules and rulings in force.
+// Decides about a device on a port that has the level `trust`, by the rules, rulings and blocks in
+// force.
 //
-// A ruling comes before a rule. So an admission that names a rule rests on nothing else, and ends
-// when its class is removed.
+// A block comes before a ruling, and a ruling before a rule. So an admission that names a rule
+// rests on nothing else, and ends when its class is removed.
 pub fn decide(
   device: Device,
   port: Port,
   trust: Trust,
   rules: [Rule],
   rulings: [Ruling],
+  blocks: [Block],
 ) -> Decision {
   spec is_allowed = any rule in rules { rule.trust == trust and rule.class == device.class }
   spec is_approved = has_ruling(rulings, device, port, :approved) and device.serial != ""
   spec is_denied = has_ruling(rulings, device, port, :denied)
+  spec is_blocked = any block in blocks { is_within(block, device) }
 
-  claim (result.status() == :admitted) == ((is_allowed or is_approved) and not is_denied)
-  claim (result.status() == :denied) == is_denied
+  claim (result.status() == :admitted)
+    == ((is_allowed or is_approved) and not is_denied and not is_blocked)
+  claim (result.status() == :denied) == (is_denied or is_blocked)
+  claim (result is :blocked(_)) == is_blocked
 
   // If it has both an approval and a rule, its admission names the approval.
-  claim (result is :approved(_)) == (is_approved and not is_denied)
+  claim (result is :approved(_)) == (is_approved and not is_denied and not is_blocked)
 
   // Whatever the rulings say, only a rule admits a device that has no serial.
   claim if device.serial == "" and result.status() == :admitted { result is :allowlisted(_) }
@@ -88,7 +103,17 @@ pub fn decide(
     :allowlisted(id) => rules.has(Rule { id, trust, class: device.class })
     :approved(id) => rulings.has(Ruling { id, port, device, verdict: :approved })
     :denied(id) => rulings.has(Ruling { id, port, device, verdict: :denied })
+    :blocked(id) => any block in blocks { block.id == id and is_within(block, device) }
     :waiting => true
+  }
+
+  // Of several blocks it names the oldest, which has the lowest id.
+  claim if result is :blocked(id) {
+    every block in blocks { id <= block.id or not is_within(block, device) }
+  }
+
+  if blocks.filter(block => block.covers(device)).min_by(block => block.id) is some(oldest) {
+    return :blocked(oldest.id)
   }
 
   here = rulings.filter(ruling => ruling.port == port and ruling.device == device)
@@ -119,6 +144,14 @@ spec fn has_ruling(rulings: [Ruling], device: Device, port: Port, verdict: Verdi
   }
 }
 
+spec fn is_within(block: Block, device: Device) -> Bool {
+  match block.serial {
+    some(serial) =>
+      (block.vendor, block.model, serial) == (device.vendor, device.model, device.serial)
+    none => (block.vendor, block.model) == (device.vendor, device.model)
+  }
+}
+
 // Whatever is ruled on other ports, before or after the rulings that there are, changes nothing
 // here. So a device that's moved is treated as a stranger.
 pub proof fn approvals_stay_on_their_port(
@@ -128,12 +161,13 @@ pub proof fn approvals_stay_on_their_port(
   rules: [Rule],
   rulings: [Ruling],
   with_others: [Ruling],
+  blocks: [Block],
 ) {
   require every ruling in rulings { with_others.has(ruling) }
   require every ruling in with_others { rulings.has(ruling) or ruling.port != port }
 
-  claim decide(device, port, trust, rules, with_others).status()
-    == decide(device, port, trust, rules, rulings).status()
+  claim decide(device, port, trust, rules, with_others, blocks).status()
+    == decide(device, port, trust, rules, rulings, blocks).status()
 }
 
 // One approval never lets in two devices, or one device on two ports.
@@ -142,14 +176,15 @@ pub proof fn an_approval_admits_once(
   second: (Device, Port, Trust),
   rules: [Rule],
   rulings: [Ruling],
+  blocks: [Block],
   id: Int,
 ) {
   require every a in rulings {
     every b in rulings { a.id != b.id or a == b }
   }
 
-  claim if decide(first.0, first.1, first.2, rules, rulings) == :approved(id)
-      and decide(second.0, second.1, second.2, rules, rulings) == :approved(id) {
+  claim if decide(first.0, first.1, first.2, rules, rulings, blocks) == :approved(id)
+      and decide(second.0, second.1, second.2, rules, rulings, blocks) == :approved(id) {
     first.0 == second.0 and first.1 == second.1
   }
 }
@@ -162,10 +197,11 @@ pub proof fn removing_a_class_revokes(
   before: [Rule],
   after: [Rule],
   rulings: [Ruling],
+  blocks: [Block],
 ) {
   require every rule in after { rule.trust != trust or rule.class != device.class }
 
-  claim if decide(device, port, trust, before, rulings) is :allowlisted(_) {
-    decide(device, port, trust, after, rulings) is :waiting
+  claim if decide(device, port, trust, before, rulings, blocks) is :allowlisted(_) {
+    decide(device, port, trust, after, rulings, blocks) is :waiting
   }
 }

@@ -251,5 +251,104 @@ pub Migrations is db.Schema {
       "index_sighting_by_model",
       "create index concurrently if not exists sighting_by_model on sighting (vendor, model, id)",
     ),
+    // A block whose serial is null covers the whole model.
+    db.step(
+      "create_block",
+      """
+        create table block (
+          id bigserial primary key,
+          vendor bigint not null,
+          model bigint not null,
+          serial text,
+          reason text not null,
+          made_by text not null references st_member,
+          made_at timestamptz not null default clock_timestamp(),
+          lifted_by text references st_member,
+          lifted_at timestamptz,
+          lift_reason text,
+          check (num_nonnulls(lifted_by, lifted_at, lift_reason) in (0, 3)));
+        create unique index block_of_unit on block (vendor, model, serial)
+          where serial is not null and lifted_at is null;
+        create unique index block_of_model on block (vendor, model)
+          where serial is null and lifted_at is null
+        """,
+    ),
+    db_rules.on_update(
+      "block_is_only_lifted",
+      "block",
+      """
+        old.lifted_at is null and new.id = old.id and new.vendor = old.vendor
+          and new.model = old.model and new.serial is not distinct from old.serial
+          and new.reason = old.reason and new.made_by = old.made_by and new.made_at = old.made_at
+        """,
+    ),
+    db_rules.on_delete("block_is_never_deleted", "block", "false"),
+    db.step(
+      "add_decision_block",
+      """
+        alter table decision
+          add column block_id bigint,
+          add column outranked_ruling_id bigint,
+          add constraint names_a_block foreign key (block_id) references block not valid,
+          add constraint outranks_its_own_ruling foreign key (sighting_id, outranked_ruling_id)
+            references ruling (sighting_id, id) not valid,
+          drop constraint names_one_basis,
+          add constraint names_one_basis
+            check (num_nonnulls(rule_id, ruling_id, block_id) = case status when 'waiting' then 0 else 1 end)
+            not valid,
+          add constraint only_a_block_outranks
+            check (case when block_id is null then outranked_ruling_id is null else status = 'denied' end)
+            not valid
+        """,
+    ),
+    db.step(
+      "validate_decision_block",
+      """
+        alter table decision
+          validate constraint names_a_block, validate constraint outranks_its_own_ruling,
+          validate constraint names_one_basis, validate constraint only_a_block_outranks
+        """,
+    ),
+    // A new decision stands, and names the oldest block that covers its device. It follows its
+    // sighting's ruling if there's no block, and otherwise records that as outranked.
+    db_rules.on_insert(
+      "decision_stands_and_follows_its_basis",
+      "decision",
+      """
+        exists (
+          select 1 from sighting
+          left join ruling on ruling.sighting_id = sighting.id and ruling.withdrawn_at is null
+          left join block of_unit on of_unit.vendor = sighting.vendor and of_unit.model = sighting.model
+            and of_unit.serial = sighting.serial and of_unit.lifted_at is null
+          left join block of_model on of_model.vendor = sighting.vendor and of_model.model = sighting.model
+            and of_model.serial is null and of_model.lifted_at is null
+          where sighting.id = new.sighting_id and sighting.decision_id = new.id
+            and least(of_unit.id, of_model.id) is not distinct from new.block_id
+            and ruling.id is not distinct from coalesce(new.ruling_id, new.outranked_ruling_id)
+            and (new.ruling_id is null or (ruling.verdict = 'approved') = (new.status = 'admitted')))
+        """,
+    ),
+    db_rules.drop("decision_stands_and_follows_its_ruling"),
+    // A ruling is in force exactly while its sighting's latest decision names or outranks it.
+    db_rules.always(
+      "ruling_is_recorded_at_once",
+      "ruling",
+      """
+        (withdrawn_at is null) = (ruling.id is not distinct from (
+          select coalesce(ruling_id, outranked_ruling_id) from decision
+          where decision.sighting_id = ruling.sighting_id order by decision.id desc limit 1))
+        """,
+    ),
+    db_rules.drop("ruling_takes_effect_at_once"),
+    db_rules.on_insert(
+      "block_takes_effect_at_once",
+      "block",
+      """
+        not exists (
+          select 1 from sighting
+          where sighting.vendor = new.vendor and sighting.model = new.model
+            and (new.serial is null or sighting.serial = new.serial) and sighting.status <> 'denied')
+        """,
+    ),
   ]
 }

@@ -3,7 +3,7 @@ import sql
 import server/db
 import server/scenarios
 import server/test_db
-import ./access { Sightings }
+import ./access { Blocks, Sightings }
 import ./lab { plug_in, with_lab }
 
 with scenarios
@@ -27,7 +27,7 @@ fn with_history(scene: fn()) {
   })
 }
 
-const stands_and_follows = "decision_stands_and_follows_its_ruling"
+const stands_and_follows = "decision_stands_and_follows_its_basis"
 
 // Sends the statements in one transaction. Returns "saved", or the name of the rule or constraint
 // that refused them, so that one check can't hide the loss of another.
@@ -172,7 +172,7 @@ fn withdraw(ruling_id: Int) -> sql.Statement {
 
 test "a ruling or its withdrawal is saved only with the decision that it leads to" {
   with_history(() => {
-    expect outcome([withdraw(3)]) == "ruling_takes_effect_at_once"
+    expect outcome([withdraw(3)]) == "ruling_is_recorded_at_once"
     wait_again = add_decision(3, "trusted", "waiting", none, none)
     expect outcome([withdraw(3), wait_again, stand_by_latest(3)]) == "saved"
 
@@ -180,7 +180,7 @@ test "a ruling or its withdrawal is saved only with the decision that it leads t
       insert into ruling (id, sighting_id, verdict, made_by)
       select 9, 1, 'denied', made_by from ruling where id = 2
       """
-    expect outcome([deny_the_admitted]) == "ruling_takes_effect_at_once"
+    expect outcome([deny_the_admitted]) == "ruling_is_recorded_at_once"
     denied = add_decision(1, "trusted", "denied", none, 9)
     expect outcome([deny_the_admitted, denied, stand_by_latest(1)]) == "saved"
   })
@@ -197,5 +197,107 @@ test "a device that has no serial can't be given an approval" {
       """
     decision = add_decision(1, "trusted", status, none, 1)
     expect outcome([rule_on_it, decision, stand_by_latest(1)]) == expected
+  })
+}
+
+// ## Blocks
+
+fn add_block(id: Int, model: Int, serial: Str?) -> sql.Statement {
+  """
+    insert into block (id, vendor, model, serial, reason, made_by)
+    select {id}, 7, {model}, {serial}, 'malware', id from st_member where name = 'olga'
+    """
+}
+
+fn lift(id: Int) -> sql.Statement {
+  "update block set lifted_by = made_by, lifted_at = now(), lift_reason = 'patched' where id = {id}"
+}
+
+fn add_blocked(
+  sighting_id: Int,
+  block_id: Int?,
+  outranked_ruling_id: Int?,
+  status: Str = "denied",
+) -> sql.Statement {
+  trust = if sighting_id == 2 { "untrusted" } else { "trusted" }
+  """
+    insert into decision (sighting_id, trust, status, block_id, outranked_ruling_id)
+    values ({sighting_id}, {trust}::trust, {status}::status, {block_id}, {outranked_ruling_id})
+    """
+}
+
+// Block 1 is on the serial that all three sightings have.
+fn block_all() -> List<sql.Statement> {
+  var statements: List<sql.Statement> = [add_block(1, 9, "S1")]
+  statements.append([add_blocked(1, 1, none), add_blocked(2, 1, 2), add_blocked(3, 1, 3)])
+  for id in 1..=3 { statements.push(stand_by_latest(id)) }
+  statements
+}
+
+test "a block is saved only if it leaves every device that it covers denied" {
+  with_history(() => {
+    expect outcome([add_block(1, 9, each(some("S1"), none))]) == "block_takes_effect_at_once"
+    expect outcome([add_block(1, 9, "S1"), add_blocked(1, 1, none), stand_by_latest(1)])
+      == "block_takes_effect_at_once"
+    expect outcome([add_block(2, 9, "s1"), add_block(3, 9, ""), add_block(4, 8, none)]) == "saved"
+    expect outcome(block_all()) == "saved"
+  })
+}
+
+test "a decision names the oldest block in force that covers it, and nothing else" {
+  with_history(() => {
+    expect outcome(block_all() + [add_block(2, 9, none), add_block(3, 8, none)]) == "saved"
+
+    expect record(1, "trusted", "admitted", 1, none) == stands_and_follows
+    expect record(1, "trusted", "waiting", none, none) == stands_and_follows
+    expect record(3, "trusted", "admitted", none, 3) == stands_and_follows
+    expect record(2, "untrusted", "denied", none, 2) == stands_and_follows
+    expect outcome([add_blocked(1, 1, none, "admitted")]) == "only_a_block_outranks"
+    expect outcome([add_blocked(3, none, 3, "waiting")]) == "only_a_block_outranks"
+
+    // A newer block, another model's, and one that has been lifted
+    for id in [2, 3] {
+      expect outcome([add_blocked(1, id, none), stand_by_latest(1)]) == stands_and_follows
+    }
+
+    expect outcome([lift(1), add_blocked(1, 1, none), stand_by_latest(1)]) == stands_and_follows
+    expect outcome([lift(1), add_blocked(1, 2, none), stand_by_latest(1)]) == "saved"
+  })
+}
+
+test "beneath a block, a withdrawal is still saved only with its decision" {
+  with_history(() => {
+    expect outcome(block_all()) == "saved"
+    expect outcome([withdraw(3)]) == "ruling_is_recorded_at_once"
+    expect outcome([withdraw(3), add_blocked(3, 1, none), stand_by_latest(3)]) == "saved"
+  })
+}
+
+test "a block's record can only be lifted, and only once" {
+  with_history(() => {
+    expect outcome([add_block(1, 8, none)]) == "saved"
+    expect outcome([add_block(2, 8, none)]) == "block_of_model"
+    expect outcome([add_block(2, 8, ""), add_block(3, 8, "")]) == "block_of_unit"
+
+    changes: [sql.Fragment<Blocks>] = [
+      "id = 2",
+      "vendor = 8",
+      "model = 7",
+      "serial = ''",
+      "reason = 'other'",
+      "made_by = (select id from st_member where name = 'root')",
+      "made_at = made_at + '1 day'",
+    ]
+    for change in changes {
+      expect outcome(["update block set {change}"]) == "block_is_only_lifted"
+    }
+
+    expect outcome(["update block set lifted_at = now()"]) == "block_check"
+    expect outcome(["delete from block"]) == "block_is_never_deleted"
+    expect outcome([lift(1)]) == "saved"
+    expect outcome([lift(1)]) == "block_is_only_lifted"
+    expect outcome(["update block set lifted_by = null, lifted_at = null, lift_reason = null"])
+      == "block_is_only_lifted"
+    expect outcome(["delete from block"]) == "block_is_never_deleted"
   })
 }

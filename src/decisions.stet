@@ -5,12 +5,12 @@ import sql { Row }
 import server/db { Tx }
 import server/row
 import ./access { Sightings, Writable }
-import ./admission { Decision, Device, Port, Rule, Ruling, Status, Trust }
+import ./admission { Block, Decision, Device, Port, Rule, Ruling, Status, Trust }
 
 pub data Sighting is Row { id: Int, port: Port, device: Device, status: Status }
 
 // A decision as its columns have it.
-data Outcome { status: Status, rule_id: Int?, ruling_id: Int? }
+data Outcome { status: Status, rule_id: Int?, ruling_id: Int?, block_id: Int? }
 
 fn Outcome.of(decision: Decision) -> Outcome {
   claim result.status == decision.status()
@@ -22,29 +22,46 @@ fn Outcome.of(decision: Decision) -> Outcome {
     (result.ruling_id == some(id)) == (decision == :approved(id) or decision == :denied(id))
   }
 
+  claim every id: Int { (result.block_id == some(id)) == (decision == :blocked(id)) }
+
   // An admission names one rule or one approval, and never both.
   claim if result.status == :admitted { (result.rule_id is none) != (result.ruling_id is none) }
 
   status = decision.status()
   match decision {
-    :allowlisted(id) => Outcome { status, rule_id: id, ruling_id: none }
-    :approved(id) | :denied(id) => Outcome { status, rule_id: none, ruling_id: id }
-    :waiting => Outcome { status, rule_id: none, ruling_id: none }
+    :allowlisted(id) => Outcome { status, rule_id: id, ruling_id: none, block_id: none }
+    :approved(id) | :denied(id) => Outcome { status, rule_id: none, ruling_id: id, block_id: none }
+    :blocked(id) => Outcome { status, rule_id: none, ruling_id: none, block_id: id }
+    :waiting => Outcome { status, rule_id: none, ruling_id: none, block_id: none }
   }
 }
 
 data PortTrust is Row { trust: Trust, trust_set_by: Text? }
 data Rating is Row { port: Port, port_trust: PortTrust }
-data NewDecision { sighting_id: Int, outcome: Outcome, port_trust: PortTrust }
+
+// A decision that names a block also records any ruling that's in force beneath it. Nobody is
+// shown that, but it tells queue.is_stale which decisions came before a withdrawal.
+data NewDecision {
+  sighting_id: Int,
+  outcome: Outcome,
+  outranked_ruling_id: Int?,
+  port_trust: PortTrust,
+}
 
 // What's in force that could bear on some sightings.
-data Grounds { ratings: List<Rating>, rules: List<Rule>, rulings: List<Ruling> }
+data Grounds {
+  ratings: List<Rating>,
+  rules: List<Rule>,
+  rulings: List<Ruling>,
+  blocks: List<Block>,
+}
 
 fn read_grounds(edit tx: Tx, sightings: [Sighting]) -> Grounds {
   claim if succeeds {
     (last Tx.all<Rating> returned ratings and ratings == result.ratings)
       and (last Tx.all<Rule> returned rules and rules == result.rules)
       and (last Tx.all<Ruling> returned rulings and rulings == result.rulings)
+      and (last Tx.all<Block> returned blocks and blocks == result.blocks)
   }
 
   ids = sightings.map(sighting => sighting.id)
@@ -62,7 +79,16 @@ fn read_grounds(edit tx: Tx, sightings: [Sighting]) -> Grounds {
     from {access.rulings()} join {access.sightings()} on sighting.id = ruling.sighting_id
     where sighting_id in ({ids}) and withdrawn_at is null
     """)
-  Grounds { ratings, rules, rulings }
+
+  vendors = sightings.map(sighting => sighting.device.vendor)
+  models = sightings.map(sighting => sighting.device.model)
+  serials = sightings.map(sighting => "{sighting.device.serial}")
+  blocks = tx.all<Block>("""
+    select * from {access.blocks()}
+    where vendor in ({vendors}) and model in ({models})
+      and (serial is null or serial in ({serials})) and lifted_at is null
+    """)
+  Grounds { ratings, rules, rulings, blocks }
 }
 
 // A port that no admin has rated is untrusted.
@@ -78,13 +104,21 @@ fn Grounds.decide(self, sighting: Sighting) -> NewDecision {
   // The decision function is asked about this sighting, at its own port's level.
   claim result.sighting_id == sighting.id and result.port_trust == @trust_of(sighting.port)
   claim result.outcome == Outcome.of(
-    admission.decide(sighting.device, sighting.port, result.port_trust.trust, @rules, @rulings)
+    admission.decide(
+      sighting.device, sighting.port, result.port_trust.trust, @rules, @rulings, @blocks,
+    )
   )
 
   Sighting { id, port, device, .. } = sighting
   port_trust = @trust_of(port)
-  decision = admission.decide(device, port, port_trust.trust, @rules, @rulings)
-  NewDecision { sighting_id: id, outcome: Outcome.of(decision), port_trust }
+  decision = admission.decide(device, port, port_trust.trust, @rules, @rulings, @blocks)
+  outranked_ruling_id = if decision is :blocked(_) {
+    @rulings.first_where(ruling => ruling.port == port and ruling.device == device)?.id
+  } else {
+    none
+  }
+
+  NewDecision { sighting_id: id, outcome: Outcome.of(decision), outranked_ruling_id, port_trust }
 }
 
 // Says whether deciding about the sighting again would end its admission.
@@ -132,12 +166,15 @@ fn decide_batch(edit tx: Tx, sightings: Writable<Sightings>, batch: [Sighting]) 
 fn save(edit tx: Tx, sightings: Writable<Sightings>, decided: [NewDecision]) {
   ids = decided.map(one => one.sighting_id)
   tx.execute("""
-    insert into {access.decisions_to_add()} (sighting_id, status, rule_id, ruling_id, trust, trust_set_by)
+    insert into {access.decisions_to_add()}
+      (sighting_id, status, rule_id, ruling_id, block_id, outranked_ruling_id, trust, trust_set_by)
     select * from unnest(
       {ids}::bigint[],
       {decided.map(one => one.outcome.status)}::status[],
       {decided.map(one => one.outcome.rule_id)}::bigint[],
       {decided.map(one => one.outcome.ruling_id)}::bigint[],
+      {decided.map(one => one.outcome.block_id)}::bigint[],
+      {decided.map(one => one.outranked_ruling_id)}::bigint[],
       {decided.map(one => one.port_trust.trust)}::trust[],
       {decided.map(one => one.port_trust.trust_set_by)}::text[])
     """)
@@ -163,13 +200,14 @@ pub data Standing is Json, Row {
   decision_id: Int,
   rule_id: Int?,
   ruling_id: Int?,
+  block_id: Int?,
   reported_at: Moment,
 }
 
 pub fn standings(sightings: sql.Rows<Sightings>) -> sql.Rows<Standing> {
   """
     select sighting.id, workstation.name as workstation, port, class, vendor, model, serial, trust,
-      sighting.status, decision.id as decision_id, rule_id, ruling_id, reported_at
+      sighting.status, decision.id as decision_id, rule_id, ruling_id, block_id, reported_at
     from {sightings}
     join {access.workstations()} on workstation.id = sighting.workstation_id
     join {access.decisions()} on decision.id = sighting.decision_id
