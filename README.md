@@ -58,10 +58,12 @@ People send their session's token, and agents their key, as a bearer token. The 
 | | `GET /sightings` | The whole lab's, in the order first seen, each as its agent is told it. Filters: `vendor`, `model`, `serial`, `status`, `workstation_id` |
 | | `GET /decisions` | Newest first. Filters: `serial`, `workstation_id`, `sighting_id`, `rule_id`, `status` |
 | | `GET /decisions/:id` | A decision, with its rule or ruling and who made that |
+| | `GET /blocks`, `/blocks/:id` | The first lists those in force, oldest first. The second shows any |
 | | `GET /allowlists/:trust`, `/workstations`, `/workstations/:id/ports`, `/accounts` | Lists them |
 | | `POST /password`, `/logout` | The first takes `old_password`, `new_password` |
 | Operator | `POST /queue/:id/approve`, `/queue/:id/deny` | Rules on a waiting sighting. Send the `decision_id` that the queue showed, so that a retry can't undo a withdrawal |
 | | `POST /rulings/:id/withdraw` | Takes a ruling back |
+| | `POST /blocks` | `vendor`, `model`, `reason`, and a `serial` unless it's for the whole model. Returns the block's fields and `revoked`, the number of admissions that it ended |
 | Admin | `PUT`, `DELETE /allowlists/:trust/:class` | Adds or removes a class |
 | | `POST /workstations` | `name` |
 | | `PUT /workstations/:id/ports/:name` | `trust` |

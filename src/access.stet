@@ -123,6 +123,7 @@ pub type Blocks {}
 Blocks is tables.Shared { name = "block" }
 
 pub fn blocks() -> sql.Rows<Blocks> { Blocks.rows().read_only() }
+pub fn Operator.blocks(self) -> Writable<Blocks> { Blocks.rows() }
 
 pub type Decisions {}
 Decisions is tables.Shared { name = "decision" }

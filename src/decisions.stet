@@ -147,6 +147,14 @@ pub fn decide_again(edit tx: Tx, sightings: Writable<Sightings>, sighting: Sight
   row.required(tx.find<Standing>(standings(sightings.read_only()), sighting.id))
 }
 
+// Each sighting is compared with all that's read for its batch, so a batch can't be huge.
+const batch_size = 250
+
+// Like `decide_again`, for each of `chosen`.
+pub fn decide_all_again(edit tx: Tx, sightings: Writable<Sightings>, chosen: [Sighting]) {
+  for batch in chosen.chunks(batch_size) { decide_batch(edit tx, sightings, batch) }
+}
+
 // This takes the same few statements, however many sightings there are.
 fn decide_batch(edit tx: Tx, sightings: Writable<Sightings>, batch: [Sighting]) {
   // Each is decided by what this call has just read, and no call succeeds without saving them.

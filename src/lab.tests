@@ -103,18 +103,26 @@ pub fn use_up_allowance(agent: TestClient) {
   while plug_in(agent, "back", "keyboard").status() == 429 {}
 }
 
-// Has every row that a report or a ruling writes, to show that a refused one changed nothing.
+// Has every row that a report, a ruling or a block writes, to show that a refused one changed
+// nothing.
 pub fn saved_rows() -> List<List<Text?>> {
   test_db.rows("""
     select sighting::text from sighting
     union all select decision::text from decision
     union all select ruling::text from ruling
+    union all select block::text from block
     order by 1
     """)
 }
 
 // The body of an approval or a denial, from an operator who saw this decision in the queue.
 pub fn naming(decision_id: Int) -> Text { json.object().put("decision_id", decision_id).finish() }
+
+// The body of a request for a block, which is on the usual drive's model unless the caller says.
+pub fn block_json(serial: Str?, vendor: Int = 7, model: Int = 9, reason: Str = "malware") -> Text {
+  fields = json.object().put("vendor", vendor).put("model", model).put("reason", reason)
+  if serial is some(given) { fields.put("serial", given).finish() } else { fields.finish() }
+}
 
 pub fn expect_conflict(reply: Reply, code: Str) {
   expect reply.status() == 409 and reply.text_at("code") == code

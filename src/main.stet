@@ -14,6 +14,7 @@ import ./agent
 import ./agent_keys
 import ./allowlists
 import ./audit
+import ./blocks
 import ./database
 import ./decisions
 import ./queue
@@ -39,6 +40,7 @@ fn add_routes(edit router: http.Router<Text>) {
   agent.add_routes(edit router)
   allowlists.add_routes(edit router)
   queue.add_routes(edit router)
+  blocks.add_routes(edit router)
   sightings.add_routes(edit router)
   audit.add_routes(edit router)
   router.health("/healthz", () => true)
@@ -56,7 +58,8 @@ fn main() {
   session.bearer_only()
 
   // Transactions behave as if they ran one at a time, across all copies of the server. So the
-  // rules and rulings that a decision has read still stand when it's saved.
+  // rules and rulings that a decision has read still stand when it's saved. Blocks take a
+  // lock instead, and blocks.pause_decisions says why.
   var opened = db.open_from_settings(db.all_serializable())
   opened.migrate<database.Migrations>()
   with Db = opened { accounts.add_first_admin() }

@@ -6,7 +6,8 @@ import server/scenarios { anonymous }
 import server/test_db
 import server/two_worlds
 import ./lab {
-  add_person, new_agent, new_workstation, plug_in, polled_status, signed_in, with_lab, with_server,
+  add_person, block_json, new_agent, new_workstation, plug_in, polled_status, signed_in, with_lab,
+  with_server,
 }
 
 with scenarios
@@ -126,11 +127,13 @@ fn set_up_team(name: Str) -> Customer {
   ids = ["a", "b", "c", "d"].map(serial => plug_in(agent, "front", serial: serial).int_at("id"))
   _ = operator.post("/queue/{ids[0]}/approve", "")
   _ = operator.post("/queue/{ids[1]}/deny", "")
+  _ = operator.post("/blocks", block_json(name))
 
   Customer {
     people: [admin, operator, auditor, agent],
     never_changes: [
       ([auditor, agent], "select * from ruling"),
+      ([auditor, agent], "select * from block"),
       ([auditor], "select * from sighting"),
       ([auditor], "select * from decision"),
       ([operator, auditor, agent], "select * from workstation"),
@@ -140,7 +143,7 @@ fn set_up_team(name: Str) -> Customer {
       ([operator, auditor, agent], "select id from st_key"),
     ],
     refused: [
-      (operator, "POST PUT DELETE /* except /login /logout /password /queue/* /rulings/*"),
+      (operator, "POST PUT DELETE /* except /login /logout /password /queue/* /rulings/* /blocks"),
       (auditor, "POST PUT DELETE /* except /login /logout /password"),
       (agent, "/* except /login /healthz /agent/*"),
       (operator, "/workstations/:id/keys/*"),

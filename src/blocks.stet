@@ -1,0 +1,102 @@
+// Blocks, which shut a device or a whole model out of the lab until an admin lifts them.
+import error
+import format { Flat }
+import json { Json }
+import sql { Row }
+import server/db { Page, Tx }
+import server/http { Created }
+import server/row
+import server/verbs { Verbs }
+import ./access { Auditor, Operator, Paging, Sightings }
+import ./admission { Block, Serial }
+import ./decisions { Sighting }
+
+pub fn add_routes(edit router: http.Router<Text>) {
+  router.read("GET /blocks", list_blocks)
+  router.read("GET /blocks/:id", show_block)
+  router.write("POST /blocks", add_block)
+}
+
+// A block as people are shown it. Agents are only told its id.
+pub data BlockRecord is Json, Row {
+  id: Int,
+  vendor: u32,
+  model: u32,
+  serial: Text?,
+  reason: Text,
+  made_by: Text,
+  made_at: Moment,
+  lifted_by: Text?,
+  lifted_at: Moment?,
+  lift_reason: Text?,
+}
+
+pub fn records() -> sql.Rows<BlockRecord> {
+  """
+    select block.id, vendor, model, serial, reason, maker.name as made_by, made_at,
+      lifter.name as lifted_by, lifted_at, lift_reason
+    from {access.blocks()}
+    join {access.people()} maker on maker.id = block.made_by
+    left join {access.people()} lifter on lifter.id = block.lifted_by
+    """
+}
+
+fn list_blocks(_: Auditor, paging: Paging) -> Page<BlockRecord> {
+  db.page<BlockRecord>(records().where("lifted_at is null"), "id", paging.page())
+}
+
+fn show_block(_: Auditor, id: Int) -> BlockRecord {
+  error.found(db.find<BlockRecord>(records(), id))
+}
+
+type Reason = Text
+  where it.char_count() <= 500 and not it.is_blank() and not it.has('\0'),
+    "must be 1 to 500 characters, with no NUL, and not all spaces"
+
+// A null serial is refused, since taking it for none would block the whole model.
+data NewBlock { vendor: u32, model: u32, serial: Serial? = none, reason: Reason }
+NewBlock is Json { null_is_none = false }
+
+data Added is Json { block: Flat<BlockRecord>, revoked: Int }
+
+fn add_block(operator: Operator, new: NewBlock) -> Created<Added> {
+  db.read_committed(tx => {
+    pause_decisions(edit tx)
+    block = tx.execute_one<Block>("""
+      insert into {operator.blocks()} (vendor, model, serial, reason, made_by)
+      values ({new.vendor}, {new.model}, {new.serial}, {new.reason}, {operator.caller.id})
+      on conflict do nothing returning *
+      """)
+      else fail error.conflict(code: "already_blocked")
+
+    hit = covered_sightings(edit tx, block, blocked_by: none)
+    decisions.decide_all_again(edit tx, operator.sightings(), hit)
+    Created(Added {
+      block: Flat(row.required(tx.find<BlockRecord>(records(), block.id))),
+      revoked: hit.count(sighting => sighting.status == :admitted),
+    })
+  })
+}
+
+// Waits for whoever is changing a sighting, a rule or a port, and holds up the rest until the
+// commit. Reads go on.
+//
+// A serializable transaction that decides thousands of sightings would lose to every report that's
+// saved meanwhile. So blocks are made at read committed, and this lock keeps what they read true.
+// A report that it held up can't see the new block, but the database's rules make that one run
+// again.
+fn pause_decisions(edit tx: Tx) {
+  tx.execute("lock table sighting, rule, port in exclusive mode")
+}
+
+// Finds the sightings that the block covers, and whose standing decision names `blocked_by`.
+fn covered_sightings(edit tx: Tx, block: Block, blocked_by: Int?) -> List<Sighting> {
+  var covered = access.sightings().where("vendor = {block.vendor} and model = {block.model}")
+  if block.serial is some(serial) { covered = covered.where("serial = {serial}") }
+  tx.all<Sighting>("""
+    select * from {covered}
+    where (select decision.block_id from {access.decisions()} where decision.id = sighting.decision_id)
+      is not distinct from {blocked_by}
+    order by id
+    """)
+}

@@ -1,0 +1,188 @@
+import json
+import server/scenarios { Reply, TestClient }
+import ./lab {
+  add_person, block_json, device_json, expect_conflict, ids_in, new_agent, new_workstation, plug_in,
+  saved_rows, send_report, signed_in, with_server,
+}
+
+with scenarios
+
+// An admin, an operator, an auditor and the agents of two workstations, whose ports are unrated.
+data Team { root: TestClient, ann: TestClient, audrey: TestClient, a: TestClient, b: TestClient }
+
+fn with_team(scene: fn(Team)) {
+  with_server(() => {
+    root = signed_in("root")
+    scene(Team {
+      root,
+      ann: add_person(root, "ann", "operator").1,
+      audrey: add_person(root, "audrey", "auditor").1,
+      a: new_agent(root, new_workstation(root, "a")),
+      b: new_agent(root, new_workstation(root, "b")),
+    })
+  })
+}
+
+fn Team.allow(self, class: Str) {
+  expect @root.put("/allowlists/untrusted/{class}", "").status() == 204
+}
+
+// Has Ann make a block, expects it to end this many admissions, and returns its id.
+fn Team.block(self, body: Str, revoked: Int) -> Int {
+  reply = @ann.post("/blocks", body)
+  expect reply.status() == 201 and reply.int_at("revoked") == revoked
+  reply.int_at("id")
+}
+
+// `seen` is any reply that showed the sighting.
+fn Team.decision_count(self, seen: Reply) -> Int {
+  @audrey.get("/decisions?sighting_id={seen.int_at("id")}").int_at("items.size")
+}
+
+fn Team.rule_on(self, seen: Reply, action: Str, body: Str = "") -> Reply {
+  @ann.post("/queue/{seen.int_at("id")}/{action}", body)
+}
+
+fn poll(agent: TestClient, seen: Reply) -> Reply {
+  agent.get("/agent/sightings/{seen.int_at("id")}")
+}
+
+fn expect_blocked(told: Reply, block_id: Int) {
+  expect told.text_at("status") == "denied" and told.int_at("block_id") == block_id
+  for hidden in ["rule_id", "ruling_id", "malware", "ann"] { expect not told.body.contains(hidden) }
+}
+
+test "a block on a serial ends its admissions everywhere, and denies it as any class" {
+  with_team(team => {
+    team.allow("storage")
+    on_a = plug_in(team.a, "front")
+    on_b = plug_in(team.b, "front")
+    other = plug_in(team.a, "back", serial: "S2")
+    id = team.block(block_json("S1"), revoked: 2)
+
+    for (agent, seen) in [(team.a, on_a), (team.b, on_b)] {
+      expect_blocked(poll(agent, seen), id)
+      expect poll(agent, seen).text_at("reported_at") == seen.text_at("reported_at")
+    }
+
+    expect poll(team.a, other).text_at("status") == "admitted" and team.decision_count(other) == 1
+    for class in ["storage", "keyboard"] { expect_blocked(plug_in(team.a, "side", class), id) }
+    expect plug_in(team.a, "side", serial: "s1").text_at("status") == "admitted"
+
+    everywhere = team.audrey.get("/sightings?vendor=7&model=9&serial=S1")
+    expect everywhere.int_at("items.size") == 4
+    for i in 0..4 { expect everywhere.text_at("items.{i}.status") == "denied" }
+
+    admitted = team.audrey.get("/sightings?status=admitted")
+    expect admitted.int_at("items.size") == 2
+    expect admitted.text_at("items.0.device.serial") == "S2"
+    expect admitted.text_at("items.1.device.serial") == "s1"
+  })
+}
+
+test "a block on a model outranks rulings and clears the queue" {
+  with_team(team => {
+    approved = team.rule_on(plug_in(team.a, "front"), "approve")
+    denied = team.rule_on(plug_in(team.b, "back", serial: "S3"), "deny")
+    waiting = plug_in(team.a, "back", serial: "S2")
+    bare = plug_in(team.b, "front", serial: "")
+    other_model = send_report(team.a, "side", device_json(model: 8))
+    id = team.block(block_json(none), revoked: 1)
+
+    for (agent, seen, count) in [
+      (team.a, approved, 3),
+      (team.b, denied, 3),
+      (team.a, waiting, 2),
+      (team.b, bare, 2),
+    ] {
+      expect_blocked(poll(agent, seen), id)
+      expect team.decision_count(seen) == count
+    }
+
+    expect ids_in(team.ann.get("/queue")) == [other_model.int_at("id")]
+    for action in ["approve", "deny"] {
+      expect_conflict(team.rule_on(waiting, action), "not_waiting")
+    }
+
+    expect team.decision_count(other_model) == 1
+  })
+}
+
+test "a block on the empty serial covers only the units that have none" {
+  with_team(team => {
+    team.allow("keyboard")
+    bare = send_report(team.a, "front", device_json("keyboard", 1, 2, ""))
+    numbered = send_report(team.a, "front", device_json("keyboard", 1, 2, "K1"))
+    first = team.block(block_json("", vendor: 1, model: 2), revoked: 1)
+    expect_blocked(poll(team.a, bare), first)
+    expect poll(team.a, numbered).text_at("status") == "admitted"
+
+    second = team.block(block_json(none, vendor: 1, model: 2), revoked: 1)
+    listed = team.audrey.get("/blocks")
+    expect ids_in(listed) == [first, second]
+    expect listed.text_at("items.0.serial") == ""
+      and not listed.json_at("items.1").contains("serial")
+    for serial in [some(""), none] {
+      expect_conflict(team.ann.post("/blocks", block_json(serial, 1, 2)), "already_blocked")
+    }
+
+    next = team.audrey.get("/blocks?limit=1").text_at("next")
+    expect ids_in(team.audrey.get("/blocks?after={next}")) == [second]
+  })
+}
+
+const bad_reasons: [Str] = [`""`, `" "`, `" \t\n"`, `"a\u0000"`, "null", "1"]
+
+test "a block needs an operator and a well-formed body, but no sighting" {
+  with_team(team => {
+    _ = plug_in(team.a, "front")
+    before = saved_rows()
+    good = `{"vendor":7,"model":9,"serial":"S9","reason":"malware"}`
+    expect team.audrey.post("/blocks", good).status() == 403
+    expect team.a.post("/blocks", good).status() == 401
+    for (part, bad) in [
+      (`,"reason":"malware"`, ""),
+      (`"vendor":7,`, ""),
+      (`"S9"`, "null"),
+      ("7", "-1"),
+      (":9", ":4294967296"),
+      ("serial", "seriall"),
+      ("S9", `S\u0000`),
+      ("S9", "x".repeat(256)),
+      ("malware", "x".repeat(501)),
+    ] {
+      expect team.ann.post("/blocks", good.replace(part, bad)).status() == 400
+    }
+
+    for bad in bad_reasons {
+      expect team.ann.post("/blocks", good.replace(`"malware"`, bad)).status() == 400
+    }
+
+    expect saved_rows() == before
+
+    id = team.block(good, revoked: 0)
+    expect_blocked(plug_in(team.a, "front", serial: "S9"), id)
+    expect_conflict(team.ann.post("/blocks", good), "already_blocked")
+  })
+}
+
+test "a block is shown as it was made, to people and never to agents" {
+  with_team(team => {
+    (serial, reason) = ("é".repeat(255), " {"é".repeat(498)} ")
+    made = team.ann.post("/blocks", block_json(serial, 4_294_967_295, 0, reason))
+    fields = json.object()
+      .put("id", 1)
+      .put("vendor", 4_294_967_295)
+      .put("model", 0)
+      .put("serial", serial)
+      .put("reason", reason)
+      .put("made_by", "ann")
+      .put("made_at", made.text_at("made_at"))
+      .finish()
+    expect made.body == fields.replace("\}", `,"revoked":0}`)
+    expect team.audrey.get("/blocks/1").body == fields
+    expect team.audrey.get("/blocks").json_at("items.0") == fields
+    expect team.audrey.get("/blocks/2").status() == 404
+    for path in ["/blocks", "/blocks/1"] { expect team.a.get(path).status() == 401 }
+  })
+}
