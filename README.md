@@ -56,8 +56,8 @@ People send their session's token, and agents their key, as a bearer token. The 
 | | `GET /agent` | Says which workstation the key is for |
 | Auditor | `GET /queue` | Waiting sightings, in the order first seen, with each port's `trust` now. Filter: `workstation_id` |
 | | `GET /sightings` | The whole lab's, in the order first seen, each as its agent is told it. Filters: `vendor`, `model`, `serial`, `status`, `workstation_id` |
-| | `GET /decisions` | Newest first. Filters: `serial`, `workstation_id`, `sighting_id`, `rule_id`, `status` |
-| | `GET /decisions/:id` | A decision, with its rule or ruling and who made that |
+| | `GET /decisions` | Newest first. Filters: `serial`, `workstation_id`, `sighting_id`, `rule_id`, `block_id`, `status` |
+| | `GET /decisions/:id` | A decision, with its rule, ruling or block and who made that |
 | | `GET /blocks`, `/blocks/:id` | The first lists those in force, oldest first. The second shows any |
 | | `GET /allowlists/:trust`, `/workstations`, `/workstations/:id/ports`, `/accounts` | Lists them |
 | | `POST /password`, `/logout` | The first takes `old_password`, `new_password` |

@@ -9,6 +9,7 @@ import server/verbs { Verbs }
 import ./access { Auditor, Paging }
 import ./admission { Device, Status, Trust, Verdict }
 import ./allowlists { RuleRecord }
+import ./blocks { BlockRecord }
 
 pub fn add_routes(edit router: http.Router<Text>) {
   router.query("GET /decisions", list_decisions)
@@ -29,13 +30,14 @@ data DecisionRecord is Json, Row {
   status: Status,
   rule_id: Int?,
   ruling_id: Int?,
+  block_id: Int?,
 }
 
 fn decision_records() -> sql.Rows<DecisionRecord> {
   """
     select decision.id, made_at, sighting_id, workstation_id, workstation.name as workstation, port,
       class, vendor, model, serial, trust, setter.name as trust_set_by,
-      decision.status, rule_id, ruling_id
+      decision.status, rule_id, ruling_id, block_id
     from {access.decisions()}
     join {access.sightings()} on sighting.id = decision.sighting_id
     join {access.workstations()} on workstation.id = sighting.workstation_id
@@ -48,6 +50,7 @@ data Filter is http.Query {
   workstation_id: Int? = none,
   sighting_id: Int? = none,
   rule_id: Int? = none,
+  block_id: Int? = none,
   status: Status? = none,
 }
 
@@ -84,6 +87,11 @@ fn newest_matches(filter: Filter, max_id: Int, count: Int) -> sql.Rows<DecisionI
   if filter.rule_id is some(id) {
     decisions = decisions.where("rule_id = any(array[{id}])")
     order = "rule_id desc, id desc"
+  }
+
+  if filter.block_id is some(id) {
+    decisions = decisions.where("block_id = any(array[{id}])")
+    order = "block_id desc, id desc"
   }
 
   sightings =
@@ -129,7 +137,12 @@ fn ruling_records() -> sql.Rows<RulingRecord> {
     """
 }
 
-data Explanation is Json { decision: DecisionRecord, rule: RuleRecord?, ruling: RulingRecord? }
+data Explanation is Json {
+  decision: DecisionRecord,
+  rule: RuleRecord?,
+  ruling: RulingRecord?,
+  block: BlockRecord?,
+}
 
 fn explain(_: Auditor, edit tx: Tx, id: Int) -> Explanation {
   decision = error.found(tx.find<DecisionRecord>(decision_records(), id))
@@ -140,5 +153,9 @@ fn explain(_: Auditor, edit tx: Tx, id: Int) -> Explanation {
     row.required(tx.find<RulingRecord>(ruling_records(), ruling_id))
   })
 
-  Explanation { decision, rule, ruling }
+  block = decision.block_id.map(block_id => {
+    row.required(tx.find<BlockRecord>(blocks.records(), block_id))
+  })
+
+  Explanation { decision, rule, ruling, block }
 }

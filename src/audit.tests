@@ -1,6 +1,6 @@
 import json
 import server/scenarios { TestClient }
-import ./lab { add_person, ids_in, new_agent, new_workstation, plug_in, with_lab }
+import ./lab { add_person, block_json, ids_in, new_agent, new_workstation, plug_in, with_lab }
 
 with scenarios
 
@@ -103,5 +103,31 @@ test "a search's pages have each match once, wherever they break" {
     }
 
     expect bench.olga.get("/decisions?after=nonsense").status() == 400
+  })
+}
+
+test "a search by block combines with the other filters" {
+  with_lab(bench => {
+    _ = bench.olga.post("/queue/{plug_in(bench.agent, "front").int_at("id")}/approve", "")
+    _ = plug_in(bench.agent, "back", serial: "S2")
+    for serial in [some("S1"), none] { _ = bench.olga.post("/blocks", block_json(serial)) }
+    _ = plug_in(bench.agent, "back")
+    _ = plug_in(bench.agent, "back", serial: "S3")
+
+    searches: List<(Str, List<Int>)> = [
+      ("block_id=1", [6, 4]),
+      ("block_id=2&status=denied", [7, 5]),
+      ("block_id=2&serial=S2", [5]),
+      ("block_id=1&status=admitted", []),
+      ("block_id=3", []),
+      ("block_id=", [7, 6, 5, 4, 3, 2, 1]),
+    ]
+    for (query, ids) in searches {
+      for limit in [1, 100] { expect ids_in_pages(bench.olga, query, limit) == ids }
+    }
+
+    // The approval that's beneath the block isn't what decided.
+    expect not bench.olga.get("/decisions/4").body.contains("ruling")
+    expect not bench.olga.get("/decisions/2").body.contains("block")
   })
 }

@@ -69,6 +69,14 @@ test "a block on a serial ends its admissions everywhere, and denies it as any c
     for class in ["storage", "keyboard"] { expect_blocked(plug_in(team.a, "side", class), id) }
     expect plug_in(team.a, "side", serial: "s1").text_at("status") == "admitted"
 
+    decision_ids = ids_in(team.audrey.get("/decisions?block_id={id}"))
+    expect decision_ids.size == 4
+    for decision_id in decision_ids {
+      why = team.audrey.get("/decisions/{decision_id}")
+      expect why.int_at("decision.block_id") == id and why.int_at("block.id") == id
+      expect why.text_at("block.made_by") == "ann" and why.text_at("block.reason") == "malware"
+    }
+
     everywhere = team.audrey.get("/sightings?vendor=7&model=9&serial=S1")
     expect everywhere.int_at("items.size") == 4
     for i in 0..4 { expect everywhere.text_at("items.{i}.status") == "denied" }

@@ -350,5 +350,12 @@ pub Migrations is db.Schema {
             and (new.serial is null or sighting.serial = new.serial) and sighting.status <> 'denied')
         """,
     ),
+    db.step(
+      "index_decision_by_block",
+      """
+        create index concurrently if not exists decision_by_block on decision (block_id, id)
+          where block_id is not null
+        """,
+    ),
   ]
 }
