@@ -65,6 +65,7 @@ People send their session's token, and agents their key, as a bearer token. The 
 | | `POST /rulings/:id/withdraw` | Takes a ruling back |
 | | `POST /blocks` | `vendor`, `model`, `reason`, and a `serial` unless it's for the whole model. Returns the block's fields and `revoked`, the number of admissions that it ended |
 | Admin | `PUT`, `DELETE /allowlists/:trust/:class` | Adds or removes a class |
+| | `POST /blocks/:id/lift` | `reason`. Decides again about each device that the block was denying |
 | | `POST /workstations` | `name` |
 | | `PUT /workstations/:id/ports/:name` | `trust` |
 | | `POST /workstations/:id/keys` | `label`, and the admin's own `password`. Shows the `key` once |

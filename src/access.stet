@@ -108,6 +108,7 @@ Sightings is tables.Shared {
 
 pub fn sightings() -> sql.Rows<Sightings> { Sightings.rows().read_only() }
 pub fn Operator.sightings(self) -> Writable<Sightings> { Sightings.rows() }
+pub fn Admin.sightings(self) -> Writable<Sightings> { Sightings.rows() }
 
 pub fn Agent.sightings(self) -> Writable<Sightings> {
   Sightings.rows().restrict_to("workstation_id = {@workstation_id}")
@@ -124,6 +125,7 @@ Blocks is tables.Shared { name = "block" }
 
 pub fn blocks() -> sql.Rows<Blocks> { Blocks.rows().read_only() }
 pub fn Operator.blocks(self) -> Writable<Blocks> { Blocks.rows() }
+pub fn Admin.blocks(self) -> Writable<Blocks> { Blocks.rows() }
 
 pub type Decisions {}
 Decisions is tables.Shared { name = "decision" }

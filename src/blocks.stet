@@ -7,7 +7,7 @@ import server/db { Page, Tx }
 import server/http { Created }
 import server/row
 import server/verbs { Verbs }
-import ./access { Auditor, Operator, Paging, Sightings }
+import ./access { Admin, Auditor, Operator, Paging }
 import ./admission { Block, Serial }
 import ./decisions { Sighting }
 
@@ -15,6 +15,7 @@ pub fn add_routes(edit router: http.Router<Text>) {
   router.read("GET /blocks", list_blocks)
   router.read("GET /blocks/:id", show_block)
   router.write("POST /blocks", add_block)
+  router.write("POST /blocks/:id/lift", lift)
 }
 
 // A block as people are shown it. Agents are only told its id.
@@ -78,13 +79,32 @@ fn add_block(operator: Operator, new: NewBlock) -> Created<Added> {
   })
 }
 
+data Lifting is Json { reason: Reason }
+
+fn lift(admin: Admin, id: Int, lifting: Lifting) -> BlockRecord {
+  db.read_committed(tx => {
+    pause_decisions(edit tx)
+    block = error.found(tx.find<Block>(access.blocks(), id))
+    _ = tx.execute_one<Int>("""
+      update {admin.blocks()}
+      set lifted_by = {admin.caller.id}, lifted_at = clock_timestamp(), lift_reason = {lifting.reason}
+      where id = {id} and lifted_at is null returning id
+      """)
+      else fail error.conflict(code: "already_lifted")
+
+    freed = covered_sightings(edit tx, block, blocked_by: id)
+    decisions.decide_all_again(edit tx, admin.sightings(), freed)
+    row.required(tx.find<BlockRecord>(records(), id))
+  })
+}
+
 // Waits for whoever is changing a sighting, a rule or a port, and holds up the rest until the
 // commit. Reads go on.
 //
-// A serializable transaction that decides thousands of sightings would lose to every report that's
-// saved meanwhile. So blocks are made at read committed, and this lock keeps what they read true.
-// A report that it held up can't see the new block, but the database's rules make that one run
-// again.
+// A serializable transaction that decides thousands of sightings would lose to any report that's
+// saved meanwhile. So blocks are made and lifted at read committed, and this lock keeps what they
+// read true. A report that it held up can't see the change, but the database's rules have that
+// one run again.
 fn pause_decisions(edit tx: Tx) {
   tx.execute("lock table sighting, rule, port in exclusive mode")
 }

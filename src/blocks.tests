@@ -1,8 +1,8 @@
 import json
 import server/scenarios { Reply, TestClient }
 import ./lab {
-  add_person, block_json, device_json, expect_conflict, ids_in, new_agent, new_workstation, plug_in,
-  saved_rows, send_report, signed_in, with_server,
+  add_person, block_json, device_json, expect_conflict, ids_in, lift_block, naming, new_agent,
+  new_workstation, plug_in, saved_rows, send_report, signed_in, use_up_allowance, with_server,
 }
 
 with scenarios
@@ -33,6 +33,8 @@ fn Team.block(self, body: Str, revoked: Int) -> Int {
   expect reply.status() == 201 and reply.int_at("revoked") == revoked
   reply.int_at("id")
 }
+
+fn Team.lift(self, id: Int) { expect lift_block(@root, id).status() == 200 }
 
 // `seen` is any reply that showed the sighting.
 fn Team.decision_count(self, seen: Reply) -> Int {
@@ -88,7 +90,7 @@ test "a block on a serial ends its admissions everywhere, and denies it as any c
   })
 }
 
-test "a block on a model outranks rulings and clears the queue" {
+test "a block on a model outranks rulings and clears the queue, until it's lifted" {
   with_team(team => {
     approved = team.rule_on(plug_in(team.a, "front"), "approve")
     denied = team.rule_on(plug_in(team.b, "back", serial: "S3"), "deny")
@@ -112,7 +114,24 @@ test "a block on a model outranks rulings and clears the queue" {
       expect_conflict(team.rule_on(waiting, action), "not_waiting")
     }
 
+    lifted = lift_block(team.root, id, "firmware patched")
+    for (agent, seen, status) in [(team.a, approved, "admitted"), (team.b, denied, "denied")] {
+      told = poll(agent, seen)
+      expect told.text_at("status") == status and not told.body.contains("block_id")
+      expect told.int_at("ruling_id") == seen.int_at("ruling_id")
+      expect told.text_at("reported_at") == seen.text_at("reported_at")
+    }
+
+    expect ids_in(team.ann.get("/queue")) == [3, 4, 5]
     expect team.decision_count(other_model) == 1
+    expect ids_in(team.audrey.get("/blocks")).is_empty()
+
+    shown = team.audrey.get("/blocks/{id}")
+    expect lifted.status() == 200 and lifted.body == shown.body
+    expect shown.text_at("made_by") == "ann" and shown.text_at("reason") == "malware"
+    expect shown.text_at("lifted_by") == "root"
+      and shown.text_at("lift_reason") == "firmware patched"
+    expect shown.text_at("lifted_at") != shown.text_at("made_at")
   })
 }
 
@@ -141,7 +160,7 @@ test "a block on the empty serial covers only the units that have none" {
 
 const bad_reasons: [Str] = [`""`, `" "`, `" \t\n"`, `"a\u0000"`, "null", "1"]
 
-test "a block needs an operator and a well-formed body, but no sighting" {
+test "a block takes an operator and its lifting an admin, and each a well-formed body" {
   with_team(team => {
     _ = plug_in(team.a, "front")
     before = saved_rows()
@@ -170,7 +189,27 @@ test "a block needs an operator and a well-formed body, but no sighting" {
 
     id = team.block(good, revoked: 0)
     expect_blocked(plug_in(team.a, "front", serial: "S9"), id)
+    blocked = saved_rows()
     expect_conflict(team.ann.post("/blocks", good), "already_blocked")
+
+    expect lift_block(team.ann, id).status() == 403 and lift_block(team.a, id).status() == 401
+    for bad in ["", "\{\}", `{"reason":"patched","serial":"S9"}`] {
+      expect team.root.post("/blocks/{id}/lift", bad).status() == 400
+    }
+
+    for bad in bad_reasons {
+      expect team.root.post("/blocks/{id}/lift", "\{\"reason\":{bad}\}").status() == 400
+    }
+
+    expect lift_block(team.root, id, "x".repeat(501)).status() == 400
+    expect saved_rows() == blocked
+
+    team.lift(id)
+    lifted = saved_rows()
+    expect_conflict(lift_block(team.root, id, "again"), "already_lifted")
+    expect lift_block(team.root, 99).status() == 404
+    expect saved_rows() == lifted
+    expect team.block(good, revoked: 0) != id
   })
 }
 
@@ -192,5 +231,63 @@ test "a block is shown as it was made, to people and never to agents" {
     expect team.audrey.get("/blocks").json_at("items.0") == fields
     expect team.audrey.get("/blocks/2").status() == 404
     for path in ["/blocks", "/blocks/1"] { expect team.a.get(path).status() == 401 }
+  })
+}
+
+test "overlapping blocks take over from each other, and lifting goes by today's rules" {
+  with_team(team => {
+    team.allow("storage")
+    s1 = plug_in(team.a, "front")
+    s2 = plug_in(team.a, "front", serial: "S2")
+    x = team.block(block_json("S1"), revoked: 1)
+    y = team.block(block_json(none), revoked: 1)
+    expect team.decision_count(s1) == 2
+    expect_blocked(plug_in(team.a, "front"), x)
+
+    team.lift(x)
+    expect_blocked(poll(team.a, s1), y)
+    expect team.decision_count(s1) == 4 and team.decision_count(s2) == 2
+
+    expect team.root.delete("/allowlists/untrusted/storage").status() == 204
+    team.lift(y)
+    for seen in [s1, s2] { expect poll(team.a, seen).text_at("status") == "waiting" }
+  })
+}
+
+test "a withdrawal during a block makes a request stale, and the block alone doesn't" {
+  with_team(team => {
+    s1 = team.rule_on(plug_in(team.a, "front"), "approve")
+    s2 = plug_in(team.a, "back", serial: "S2")
+    id = team.block(block_json(none), revoked: 1)
+    k = poll(team.a, s1).int_at("decision_id")
+
+    withdrawn = team.ann.post("/rulings/{s1.int_at("ruling_id")}/withdraw", "")
+    expect withdrawn.status() == 200 and withdrawn.int_at("decision_id") > k
+    expect_blocked(withdrawn, id)
+
+    team.lift(id)
+    l = poll(team.a, s1)
+    expect l.text_at("status") == "waiting"
+    expect_conflict(team.rule_on(s1, "approve", naming(k)), "stale")
+    expect team.rule_on(s1, "approve", naming(each(l, withdrawn).int_at("decision_id"))).status()
+      == 200
+    expect team.rule_on(s2, "approve", naming(s2.int_at("decision_id"))).status() == 200
+  })
+}
+
+test "a block and its lifting reach a workstation that has no allowance left" {
+  set_time_limit(2m)
+  with_team(team => {
+    team.allow("storage")
+    admitted = plug_in(team.a, "front")
+    use_up_allowance(team.a, device_json(model: 8))
+    id = team.block(block_json("S1"), revoked: 1)
+    expect_blocked(poll(team.a, admitted), id)
+
+    team.lift(id)
+    told = poll(team.a, admitted)
+    expect told.text_at("status") == "admitted"
+      and told.int_at("rule_id") == admitted.int_at("rule_id")
+    expect plug_in(team.a, "front").status() == 429
   })
 }

@@ -357,5 +357,13 @@ pub Migrations is db.Schema {
           where block_id is not null
         """,
     ),
+    db.step(
+      "index_decision_under_ruling",
+      """
+        create index concurrently if not exists decision_under_ruling on decision (sighting_id, id)
+          where coalesce(ruling_id, outranked_ruling_id) is not null
+        """,
+    ),
+    db.step("drop_decision_with_ruling", "drop index concurrently if exists decision_with_ruling"),
   ]
 }

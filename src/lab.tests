@@ -96,11 +96,13 @@ pub fn Lab.allow(self, trust: Str, class: Str) -> Int {
   listed.int_at("items.{listed.int_at("items.size") - 1}.id")
 }
 
-// Reports a keyboard on the port "back" until the workstation's allowance is used up. That gains
-// one report a second, so this ends by spending one as it comes. It's then empty for a dozen calls.
-pub fn use_up_allowance(agent: TestClient) {
-  while plug_in(agent, "back", "keyboard").status() == 200 {}
-  while plug_in(agent, "back", "keyboard").status() == 429 {}
+// Reports a device, by default a keyboard, on the port "back" until the workstation's allowance is
+// used up. That gains one report a second, so this ends by spending one as it comes. It's then
+// empty for a dozen calls.
+pub fn use_up_allowance(agent: TestClient, device: Text? = none) {
+  sent = device else device_json("keyboard")
+  while send_report(agent, "back", sent).status() == 200 {}
+  while send_report(agent, "back", sent).status() == 429 {}
 }
 
 // Has every row that a report, a ruling or a block writes, to show that a refused one changed
@@ -122,6 +124,10 @@ pub fn naming(decision_id: Int) -> Text { json.object().put("decision_id", decis
 pub fn block_json(serial: Str?, vendor: Int = 7, model: Int = 9, reason: Str = "malware") -> Text {
   fields = json.object().put("vendor", vendor).put("model", model).put("reason", reason)
   if serial is some(given) { fields.put("serial", given).finish() } else { fields.finish() }
+}
+
+pub fn lift_block(admin: TestClient, id: Int, reason: Str = "firmware patched") -> Reply {
+  admin.post("/blocks/{id}/lift", json.object().put("reason", reason).finish())
 }
 
 pub fn expect_conflict(reply: Reply, code: Str) {

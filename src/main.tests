@@ -6,8 +6,8 @@ import server/scenarios { anonymous }
 import server/test_db
 import server/two_worlds
 import ./lab {
-  add_person, block_json, new_agent, new_workstation, plug_in, polled_status, signed_in, with_lab,
-  with_server,
+  add_person, block_json, lift_block, new_agent, new_workstation, plug_in, polled_status, signed_in,
+  with_lab, with_server,
 }
 
 with scenarios
@@ -127,6 +127,7 @@ fn set_up_team(name: Str) -> Customer {
   ids = ["a", "b", "c", "d"].map(serial => plug_in(agent, "front", serial: serial).int_at("id"))
   _ = operator.post("/queue/{ids[0]}/approve", "")
   _ = operator.post("/queue/{ids[1]}/deny", "")
+  _ = lift_block(admin, operator.post("/blocks", block_json("d")).int_at("id"))
   _ = operator.post("/blocks", block_json(name))
 
   Customer {
@@ -134,6 +135,7 @@ fn set_up_team(name: Str) -> Customer {
     never_changes: [
       ([auditor, agent], "select * from ruling"),
       ([auditor, agent], "select * from block"),
+      ([operator], "select * from block where lifted_at is not null"),
       ([auditor], "select * from sighting"),
       ([auditor], "select * from decision"),
       ([operator, auditor, agent], "select * from workstation"),

@@ -92,9 +92,9 @@ fn add_ruling(
 
 // Says whether a waiting sighting lacks this decision, or has had a ruling made or withdrawn since.
 //
-// Every decision names the ruling that's in force, and a ruling makes one at once. A waiting
-// sighting has none in force, so one that's named by this decision or a later one has since been
-// withdrawn. Ids give the order even where the clock has been set back.
+// Every decision records the ruling that's in force, even beneath a block, and a ruling makes one
+// at once. A waiting sighting has none in force, so one that's recorded by this decision or a later
+// one has since been withdrawn. Ids give the order even where the clock has been set back.
 fn is_stale(edit tx: Tx, sighting_id: Int, decision_id: Int) -> Bool {
   named = tx.one<Int>(
     "select id from {access.decisions()} where id = {decision_id} and sighting_id = {sighting_id}"
@@ -103,7 +103,7 @@ fn is_stale(edit tx: Tx, sighting_id: Int, decision_id: Int) -> Bool {
   // The `any` and the order keep Postgres to the index, as in audit.newest_matches.
   last_ruled = tx.one<Int>("""
     select id from {access.decisions()}
-    where sighting_id = any(array[{sighting_id}]) and ruling_id is not null
+    where sighting_id = any(array[{sighting_id}]) and coalesce(ruling_id, outranked_ruling_id) is not null
     order by sighting_id desc, id desc limit 1
     """)
   named is none or (last_ruled is some(id) and id >= decision_id)
