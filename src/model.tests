@@ -3,8 +3,8 @@
 import json { Json }
 import server/scenarios { Reply, TestClient, kill, start }
 import ./lab {
-  add_person, device_json, expect_conflict, naming, new_agent, new_workstation, send_report,
-  signed_in, with_server,
+  add_person, block_json, device_json, expect_conflict, lift_block, naming, new_agent,
+  new_workstation, send_report, signed_in, with_server,
 }
 
 with scenarios
@@ -45,6 +45,8 @@ type Step =
   | withdraw_oldest(Operator)
   | toggle_class(Admin, Level, Class)
   | rate(Admin, Socket, Level)
+  | block(Operator, Gadget, is_whole_model: Bool)
+  | lift(Admin, is_oldest: Bool)
   | restart
 
 type Steps = List<Step> where it.size <= 24
@@ -63,6 +65,7 @@ data Sighting is Json {
   decision_id: Int,
   rule_id: Int?,
   ruling_id: Int?,
+  block_id: Int?,
 }
 
 data Decision is Json {
@@ -76,11 +79,24 @@ data Decision is Json {
   status: Text,
   rule_id: Int?,
   ruling_id: Int?,
+  block_id: Int?,
 }
 
 data Rule is Json { id: Int, trust: Text, class: Text, added_by: Text, removed_by: Text? }
 data Ruling is Json { id: Int, verdict: Text, made_by: Text, withdrawn_by: Text? }
-data Explanation is Json { decision: Decision, rule: Rule?, ruling: Ruling? }
+
+data Block is Json {
+  id: Int,
+  vendor: Int,
+  model: Int,
+  serial: Text?,
+  reason: Text,
+  made_by: Text,
+  lifted_by: Text? = none,
+  lift_reason: Text? = none,
+}
+
+data Explanation is Json { decision: Decision, rule: Rule?, ruling: Ruling?, block: Block? }
 data Page<T> { items: List<T>, next: Text? }
 
 Page<T: Json> is Json
@@ -93,6 +109,7 @@ data Model {
   rules_in_force: Map<(Level, Class), Int> = Map(),
   rulings: Map<Int, Ruling> = Map(),
   rulings_in_force: Map<Plug, Int> = Map(),
+  blocks: Map<Int, Block> = Map(),  // In the order that they were made
   sightings: Map<Plug, Sighting> = Map(),
   decisions: List<Decision> = [],
 
@@ -102,6 +119,16 @@ data Model {
 
 fn Model.oldest_waiting(self) -> Plug? {
   @sightings.keys().first_where(plug => @sightings[plug].status == "waiting")
+}
+
+fn Model.blocks_in_force(self) -> List<Block> {
+  @blocks.values().filter(block => block.lifted_by is none)
+}
+
+fn Block.covers(self, gadget: Gadget) -> Bool {
+  if (@vendor, @model) != (gadget.vendor, gadget.model) { return false }
+  serial = @serial else return true
+  serial == gadget.serial
 }
 
 fn Model.level_of(self, socket: Socket) -> Level {
@@ -131,9 +158,12 @@ fn Model.expect_decision(edit self, plug: Plug, reply: Reply) {
   Plug { socket, gadget } = plug
   rating = @ratings.get(socket)
   level = @level_of(socket)
-  ruling_id = @rulings_in_force.get(plug)
-  rule_id = if ruling_id is none { @rules_in_force.get((level, gadget.class)) } else { none }
+  block_id = @blocks_in_force().filter(block => block.covers(gadget)).first()?.id
+  ruling_id = if block_id is none { @rulings_in_force.get(plug) } else { none }
+  is_settled = block_id is not none or ruling_id is not none
+  rule_id = if is_settled { none } else { @rules_in_force.get((level, gadget.class)) }
   status: Text = match ruling_id {
+    _ if block_id is not none => "denied"
     some(id) => if @rulings[id].verdict == "approved" { "admitted" } else { "denied" }
     none => if rule_id is none { "waiting" } else { "admitted" }
   }
@@ -154,6 +184,7 @@ fn Model.expect_decision(edit self, plug: Plug, reply: Reply) {
     status,
     rule_id,
     ruling_id,
+    block_id,
   }
 
   expect json.decode<Sighting>(reply.body) == decision.as_standing()
@@ -172,6 +203,7 @@ fn Decision.as_standing(self) -> Sighting {
     decision_id: @id,
     rule_id: @rule_id,
     ruling_id: @ruling_id,
+    block_id: @block_id,
   }
 }
 
@@ -230,6 +262,11 @@ fn Run.take_step(edit self, step: Step) {
       body = json.object().put("trust", level.name).finish()
       expect @people[admin.name].put(path, body).status() == 204
       @model.ratings[socket] = (level, admin)
+    }
+    :block(operator, gadget, is_whole_model) => @block(operator, gadget, is_whole_model)
+    :lift(admin, is_oldest) => {
+      ids = @model.blocks_in_force().map(block => block.id)
+      @lift(admin, (if is_oldest { ids.first() } else { ids.last() }) else return)
     }
     :restart => {
       kill()
@@ -298,6 +335,49 @@ fn Run.toggle_class(edit self, admin: Admin, level: Level, class: Class) {
   @model.rules_in_force[(level, class)] = id
 }
 
+fn Run.block(edit self, operator: Operator, gadget: Gadget, is_whole_model: Bool) {
+  (vendor, model) = (gadget.vendor, gadget.model)
+  serial: Text? = if is_whole_model { none } else { "{gadget.serial}" }
+  reason = "reason {@model.blocks.size}"
+  reply = @people[operator.name].post("/blocks", block_json(serial, vendor, model, reason))
+  is_repeat = @model.blocks_in_force().any(block => {
+    block.vendor == vendor and block.model == model and block.serial == serial
+  })
+
+  if is_repeat { return expect_conflict(reply, "already_blocked") }
+
+  block = Block { id: reply.int_at("id"), vendor, model, serial, reason, made_by: operator.name }
+  expect reply.status() == 201 and json.decode<Block>(reply.body) == block
+  expect not @model.blocks.has(block.id)
+  @model.blocks[block.id] = block
+
+  var revoked = 0
+  for plug, sighting in copy @model.sightings {
+    if not block.covers(plug.gadget) or sighting.block_id is not none { continue }
+    if sighting.status == "admitted" { revoked += 1 }
+    @expect_decided_again(plug)
+  }
+
+  expect reply.int_at("revoked") == revoked
+}
+
+fn Run.lift(edit self, admin: Admin, id: Int) {
+  reply = lift_block(@people[admin.name], id, "lifting {id}")
+  @model.blocks[id].lifted_by = "{admin.name}"
+  @model.blocks[id].lift_reason = "lifting {id}"
+  expect reply.status() == 200 and json.decode<Block>(reply.body) == @model.blocks[id]
+  for plug, sighting in copy @model.sightings {
+    if sighting.block_id == id { @expect_decided_again(plug) }
+  }
+}
+
+fn Run.expect_decided_again(edit self, plug: Plug) {
+  before = @model.sightings[plug]
+  polled = @agents[plug.socket.workstation].get("/agent/sightings/{before.id}")
+  expect polled.int_at("decision_id") != before.decision_id
+  @model.expect_decision(plug, polled)
+}
+
 // ## Comparing them
 
 // Reads every page of a list.
@@ -330,12 +410,18 @@ fn Run.expect_same_history(self) {
       == @model.rules.values().filter(rule => rule.trust == level.name and rule.removed_by is none)
   }
 
+  expect listed<Block>(auditor, "/blocks") == @model.blocks_in_force()
+  for id, block in @model.blocks {
+    expect json.decode<Block>(auditor.get("/blocks/{id}").body) == block
+  }
+
   expect listed<Decision>(auditor, "/decisions") == @model.decisions.reversed()
   for decision in @model.decisions {
     expect json.decode<Explanation>(auditor.get("/decisions/{decision.id}").body) == Explanation {
       decision,
       rule: decision.rule_id.map(id => @model.rules[id]),
       ruling: decision.ruling_id.map(id => @model.rulings[id]),
+      block: decision.block_id.map(id => @model.blocks[id]),
     }
   }
 }
@@ -348,7 +434,7 @@ fn expect_agreement(steps: [Step]) {
       run.expect_same_sightings()
     }
 
-    // However the steps fell, each ruling now meets every lookalike and every other port.
+    // However the steps fell, each ruling and block now meets every lookalike and every other port.
     for socket in Socket.all {
       for gadget in Gadget.all { run.report(Plug { socket, gadget }) }
     }
@@ -452,5 +538,65 @@ test "the server agrees with the model on a device that has no serial" {
     :toggle_class(:root, :untrusted, :storage),
     :restart,
     :report_and_rule(unit, :olga, is_approval: false),
+  ])
+}
+
+// One batch has ports of each level, each kind of ruling, and sightings that another block keeps.
+test "the server agrees with the model as blocks overlap, and things change beneath them" {
+  set_time_limit(2m)
+  var steps: List<Step> = [
+    :rate(:root, :first_front, :trusted),
+    :report_and_rule(Plug { socket: :first_back, gadget: :drive }, :olga, is_approval: true),
+    :report_and_rule(Plug { socket: :second_front, gadget: :drive }, :otto, is_approval: false),
+    :report_and_rule(Plug { socket: :first_back, gadget: :padded }, :olga, is_approval: true),
+    :toggle_class(:root, :trusted, :storage),
+  ]
+  for socket in Socket.all {
+    for gadget in Gadget.all { steps.push(:report(Plug { socket, gadget })) }
+  }
+
+  expect_agreement(
+    steps + [
+      :block(:olga, :drive, is_whole_model: false),
+      :block(:otto, :camera, is_whole_model: false),
+      :block(:otto, :drive, is_whole_model: true),
+      :block(:olga, :no_serial, is_whole_model: false),
+      :block(:olga, :other_model, is_whole_model: true),
+      :lift(:ada, is_oldest: false),
+      :withdraw_oldest(:otto),
+      :rate(:ada, :second_front, :limited),
+      :toggle_class(:ada, :limited, :camera),
+      :lift(:root, is_oldest: true),
+      :restart,
+      :lift(:ada, is_oldest: true),
+    ]
+  )
+}
+
+test "the server agrees with the model on which decisions a block leaves stale" {
+  set_time_limit(2m)
+  drive = Plug { socket: :first_front, gadget: :drive }
+  block = Step.block(:olga, :drive, is_whole_model: each(true, false))
+  lift = Step.lift(:root, is_oldest: true)
+  expect_agreement([
+    :report(drive),
+    block,
+    :report_and_rule(drive, :olga, is_approval: false),
+    lift,
+    :rule_naming_each_decision(:olga, is_approval: false),
+
+    // The reports on either side of this withdrawal all name the block.
+    block,
+    :report(drive),
+    :withdraw_oldest(:otto),
+    :report(drive),
+    lift,
+    :rule_naming_each_decision(:otto, is_approval: true),
+
+    // This withdrawal comes after the block has gone.
+    block,
+    lift,
+    :withdraw_oldest(:olga),
+    :rule_naming_each_decision(:olga, is_approval: true),
   ])
 }
