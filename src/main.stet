@@ -61,6 +61,10 @@ fn main() {
   // rules and rulings that a decision has read still stand when it's saved. Blocks take a
   // lock instead, and blocks.pause_decisions says why.
   var opened = db.open_from_settings(db.all_serializable())
+
+  // Reports are saved one at a time, so those that a block has held up all conflict as it ends.
+  // One wins each time, so let the others try again until their requests run out of time.
+  opened.max_attempts = Int.max_value()
   opened.migrate<database.Migrations>()
   with Db = opened { accounts.add_first_admin() }
 

@@ -31,6 +31,16 @@ def call(copy, token, method, path, body=None, status=200):
     return json.loads(text) if text.startswith(b"{") else None
 
 
+def all_items(token, path):
+    """Reads every page of a list, from both copies."""
+    page = call(0, token, "GET", path)
+    items = page["items"]
+    while page.get("next"):
+        page = call(1, token, "GET", f"{path}{'&' if '?' in path else '?'}after={page['next']}")
+        items += page["items"]
+    return items
+
+
 def wait_until_up(copy):
     for _ in range(600):
         try:

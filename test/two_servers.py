@@ -4,21 +4,12 @@ import time
 from concurrent.futures import ThreadPoolExecutor
 from threading import Event
 
-from lab import add_agent, call, log_in_admin, running, send
+from lab import add_agent, all_items, call, log_in_admin, running, send
 
 WORKSTATIONS = 12
 REPORTS_EACH = 40
 LONGEST_SERIAL = "".join(chr(0x20000 + i * 131) for i in range(255))
 LARGEST_DEVICE = {"class": "c" * 64, "vendor": 2**32 - 1, "model": 2**32 - 1, "serial": LONGEST_SERIAL}
-
-
-def count_items(admin, path):
-    page = call(0, admin, "GET", path)
-    count = len(page["items"])
-    while page.get("next"):
-        page = call(1, admin, "GET", f"{path}?after={page['next']}")
-        count += len(page["items"])
-    return count
 
 
 def check_largest_report(admin):
@@ -80,13 +71,13 @@ def report_from_all(agents, expected):
 
 def check_busy_lab(admin):
     agents = [add_agent(admin, f"bench-{n}") for n in range(WORKSTATIONS)]
-    earlier = count_items(admin, "/decisions")
+    earlier = len(all_items(admin, "/decisions"))
     call(0, admin, "PUT", "/allowlists/trusted/storage", status=204)
     report_from_all(agents, "admitted")
     call(1, admin, "DELETE", "/allowlists/trusted/storage", status=204)
     report_from_all(agents, "waiting")
-    assert count_items(admin, "/queue") == WORKSTATIONS * REPORTS_EACH
-    assert count_items(admin, "/decisions") == earlier + 2 * WORKSTATIONS * REPORTS_EACH
+    assert len(all_items(admin, "/queue")) == WORKSTATIONS * REPORTS_EACH
+    assert len(all_items(admin, "/decisions")) == earlier + 2 * WORKSTATIONS * REPORTS_EACH
 
 
 with running(copies=2):
