@@ -79,7 +79,10 @@ type IndexOrder {}
 fn newest_matches(filter: Filter, max_id: Int, count: Int) -> sql.Rows<DecisionId> {
   var decisions = access.decisions().where("id <= {max_id}")
   var order: sql.Fragment<IndexOrder> = "id desc"
-  if filter.status is some(status) {
+
+  // A block only denies. Told both, Postgres expects few matches, and sorts all of the block's.
+  is_implied = filter.status == some(:denied) and filter.block_id is not none
+  if filter.status is some(status) and not is_implied {
     decisions = decisions.where("status = any(array[{status}::status])")
     order = "status desc, id desc"
   }

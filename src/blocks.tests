@@ -1,4 +1,5 @@
 import json
+import tasks
 import server/scenarios { Reply, TestClient }
 import ./lab {
   add_person, block_json, device_json, expect_conflict, ids_in, lift_block, naming, new_agent,
@@ -289,5 +290,102 @@ test "a block and its lifting reach a workstation that has no allowance left" {
     expect told.text_at("status") == "admitted"
       and told.int_at("rule_id") == admitted.int_at("rule_id")
     expect plug_in(team.a, "front").status() == 429
+  })
+}
+
+// ## Races and faults
+
+test "no report or approval that races with a block leaves its device admitted" {
+  set_time_limit(5m)
+  has_sightings = each(true, false)
+  with_team(team => {
+    team.allow("storage")
+    if has_sightings {
+      for class in ["camera", "storage"] { _ = plug_in(team.a, "front", class) }
+    }
+
+    statuses = simulate(only: [], () => {
+      tasks.map_index(4, i => match i {
+        0 => {
+          status = team.ann.post("/blocks", block_json("S1")).status()
+          expect ids_in(team.audrey.get("/sightings?status=admitted")).is_empty()
+          status
+        }
+        1 => plug_in(team.a, "front").status()
+        2 => plug_in(team.b, "front").status()
+        else => if has_sightings { team.root.post("/queue/1/approve", "").status() } else { 200 }
+      })
+    })
+
+    expect statuses == [201, 200, 200, 200] or statuses == [201, 200, 200, 409]
+    listed = team.audrey.get("/sightings")
+    expect ids_in(listed).size == if has_sightings { 3 } else { 2 }
+    for i in 0..ids_in(listed).size { expect listed.int_at("items.{i}.block_id") == 1 }
+  })
+}
+
+test "a lift that races with a removal, a withdrawal and a report admits only what's in force" {
+  set_time_limit(5m)
+  with_team(team => {
+    team.allow("storage")
+    approved = team.rule_on(plug_in(team.a, "front", "camera"), "approve")
+    _ = plug_in(team.a, "front")
+    id = team.block(block_json(none), revoked: 2)
+    statuses = simulate(only: [], () => {
+      tasks.map_index(4, i => match i {
+        0 => lift_block(team.root, id).status()
+        1 => team.root.delete("/allowlists/untrusted/storage").status()
+        2 => team.ann.post("/rulings/{approved.int_at("ruling_id")}/withdraw", "").status()
+        else => plug_in(team.b, "front").status()
+      })
+    })
+
+    // The database would refuse an admission by a rule that had gone, and the lift would get 500.
+    expect statuses == [200, 204, 200, 200]
+    expect poll(team.a, approved).text_at("status") == "waiting"
+    expect ids_in(team.audrey.get("/sightings?status=denied")).is_empty()
+  })
+}
+
+test "of two blocks or two lifts that come at once, just one is saved" {
+  set_time_limit(5m)
+  is_lift = each(true, false)
+  with_team(team => {
+    seen = plug_in(team.a, "front")
+    if is_lift { _ = team.block(block_json(none), revoked: 0) }
+    statuses = simulate(only: [], () => {
+      tasks.map_index(2, _ => {
+        if is_lift {
+          lift_block(team.root, 1).status()
+        } else {
+          team.ann.post("/blocks", block_json(none)).status()
+        }
+      })
+    })
+
+    expect statuses.sorted() == if is_lift { [200, 409] } else { [201, 409] }
+    expect team.decision_count(seen) == if is_lift { 3 } else { 2 }
+  })
+}
+
+test "whatever fails, a block or its lifting is saved whole with its decisions, or not at all" {
+  set_time_limit(5m)
+  is_lift = each(true, false)
+  with_team(team => {
+    team.allow("storage")
+    for agent in [team.a, team.b] { _ = plug_in(agent, "front") }
+    if is_lift { _ = team.block(block_json(none), revoked: 2) }
+    before = saved_rows()
+    reply = simulate(() => {
+      if is_lift { lift_block(team.root, 1) } else { team.ann.post("/blocks", block_json(none)) }
+    })
+
+    is_in_force = not ids_in(team.audrey.get("/blocks")).is_empty()
+    is_saved = is_in_force != is_lift
+    if reply.end is :status(200 | 201) { expect is_saved }
+    if not is_saved { expect saved_rows() == before }
+
+    status = if is_in_force { "denied" } else { "admitted" }
+    expect ids_in(team.audrey.get("/sightings?status={status}")) == [1, 2]
   })
 }

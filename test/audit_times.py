@@ -15,15 +15,21 @@ REPORTS_EACH = 40
 
 # Each query finds the rows whose times say something that didn't happen.
 FALSE_RECORDS = {
-    "a decision doesn't name the ruling, or else the rule, that was in force at its time": """
+    "a decision doesn't name the oldest block, or else the ruling, or else the rule, that was in force at its time": """
         select decision.id from decision
         join sighting on sighting.id = decision.sighting_id
-        left join ruling on ruling.sighting_id = sighting.id
+        cross join lateral (
+          select min(id) as id from block
+          where (block.vendor, block.model) = (sighting.vendor, sighting.model)
+            and (block.serial is null or block.serial = sighting.serial)
+            and tstzrange(block.made_at, lifted_at) @> decision.made_at) block
+        left join ruling on block.id is null and ruling.sighting_id = sighting.id
           and tstzrange(ruling.made_at, withdrawn_at) @> decision.made_at
-        left join rule on ruling.id is null
+        left join rule on block.id is null and ruling.id is null
           and (rule.class, rule.trust) = (sighting.class, decision.trust)
           and tstzrange(added_at, removed_at) @> decision.made_at
-        where (ruling.id, rule.id) is distinct from (decision.ruling_id, decision.rule_id)
+        where (block.id, ruling.id, rule.id)
+          is distinct from (decision.block_id, decision.ruling_id, decision.rule_id)
         """,
     "a decision that's later than its port's rating has another level": """
         select decision.id from decision
@@ -68,9 +74,19 @@ def rule_and_withdraw(admin):
     time.sleep(0.02)
 
 
+def block_and_lift(admin):
+    """These overlap on the drive S1. The camera is another model, so it's never blocked."""
+    bodies = [{"vendor": 7, "model": 9, "reason": "malware"} | serial for serial in [{}, {"serial": "S1"}]]
+    blocks = [call(n, admin, "POST", "/blocks", body, 201) for n, body in enumerate(random.sample(bodies, 2))]
+    for n, block in enumerate(random.sample(blocks, 2)):
+        time.sleep(0.05)
+        call(n, admin, "POST", f"/blocks/{block['id']}/lift", {"reason": "patched"})
+    time.sleep(0.3)
+
+
 def race(admin):
     agents = [add_agent(admin, f"bench-{n}") for n in range(WORKSTATIONS)]
-    camera = {"port": "front", "device": {"class": "camera", "vendor": 7, "model": 9, "serial": "C"}}
+    camera = {"port": "front", "device": {"class": "camera", "vendor": 7, "model": 8, "serial": "C"}}
     call(0, agents[0], "POST", "/agent/reports", camera)
 
     def report_camera():
@@ -81,9 +97,10 @@ def race(admin):
         while not all(report.done() for report in reports):
             change(admin)
 
-    with ThreadPoolExecutor(len(agents) + 4) as pool:
+    with ThreadPoolExecutor(len(agents) + 5) as pool:
         reports = [pool.submit(report_all, agent) for agent in agents] + [pool.submit(report_camera)]
-        changes = [pool.submit(repeat, one) for one in [add_and_remove_class, rate_port, rule_and_withdraw]]
+        kinds = [add_and_remove_class, rate_port, rule_and_withdraw, block_and_lift]
+        changes = [pool.submit(repeat, one) for one in kinds]
         for job in reports + changes:
             job.result()
 

@@ -1,5 +1,5 @@
 #!/usr/bin/env python3
-"""Checks that no search, list or ruling slows down as decisions pile up.
+"""Checks that no search, list, ruling or block slows down as decisions pile up.
 
 It counts the rows that Postgres reads, which doesn't depend on the machine's speed.
 """
@@ -19,6 +19,7 @@ FILTERS = {
     "workstation_id": "sighting",
     "sighting_id": "decision",
     "rule_id": "decision",
+    "block_id": "decision",
     "status": "decision",
 }
 
@@ -36,8 +37,8 @@ def repeat_reports(device_class, times):
     sql(f"""
         alter table decision disable trigger user;
         alter table sighting disable trigger user;
-        insert into decision (sighting_id, status, rule_id, ruling_id, trust, trust_set_by)
-          select sighting_id, decision.status, rule_id, ruling_id, trust, trust_set_by
+        insert into decision (sighting_id, status, rule_id, ruling_id, block_id, trust, trust_set_by)
+          select sighting_id, decision.status, rule_id, ruling_id, block_id, trust, trust_set_by
           from generate_series(1, {times}) n, sighting join decision on decision.id = decision_id
           where class = '{device_class}' order by n;
         update sighting set decision_id = (select max(id) from decision where sighting_id = sighting.id);
@@ -48,9 +49,9 @@ def repeat_reports(device_class, times):
 
 
 def make_history(admin):
-    """One workstation denied a camera and used a modem, long ago. The rest have been busy since.
+    """One workstation denied a camera and used a modem, and another had a dongle blocked, long ago.
 
-    Returns a busy workstation's key.
+    The rest have been busy since. Returns a busy workstation's key.
     """
     retired = add_agent(admin, "retired")
     call(0, admin, "POST", f"/queue/{report(retired, 'camera', 'once')['id']}/deny")
@@ -58,6 +59,9 @@ def make_history(admin):
     call(0, admin, "PUT", "/allowlists/trusted/modem", status=204)
     report(retired, "modem", "old")
     repeat_reports("modem", 10 * REPEATS)
+    call(0, admin, "POST", "/blocks", {"vendor": 7, "model": 9, "serial": "bad", "reason": "malware"}, 201)
+    report(add_agent(admin, "infected"), "dongle", "bad")
+    repeat_reports("dongle", 3 * REPEATS)
 
     call(0, admin, "PUT", "/allowlists/trusted/storage", status=204)
     for n in range(WORKSTATIONS):
@@ -118,12 +122,13 @@ def expected_ids(search):
 
 def check_every_list(admin, agent):
     counts = {}
-    for search in set.union(*[searches_for(admin, serial) for serial in ["once", "old", "S0-0"]]):
+    by_block = {search for search in searches_for(admin, "bad") if "block_id" in dict(search)}
+    for search in by_block.union(*[searches_for(admin, serial) for serial in ["once", "old", "S0-0"]]):
         path = f"/decisions?{urlencode(search)}"
         items, counts[path] = read_two_pages(admin, path)
         assert [item["id"] for item in items] == expected_ids(search), path
 
-    for token, path in [(admin, "/queue?"), (agent, "/agent/sightings?")]:
+    for token, path in [(admin, "/queue?"), (admin, "/sightings?"), (agent, "/agent/sightings?")]:
         _, counts[path] = read_two_pages(token, path)
 
     too_many = {path: count for path, count in counts.items() if count > MOST_ROWS}
@@ -147,9 +152,21 @@ def check_ruling_on_an_old_decision():
     assert 0 < count <= MOST_ROWS, f"read {count} decisions to approve a device"
 
 
+def check_block_and_lift(admin):
+    """These decide about every sighting, and mustn't read their histories."""
+    before = rows_read()
+    with running(copies=1):
+        block = call(0, admin, "POST", "/blocks", {"vendor": 7, "model": 9, "reason": "malware"}, 201)
+        call(0, admin, "POST", f"/blocks/{block['id']}/lift", {"reason": "patched"})
+    count = rows_read() - before
+    assert block["revoked"] > WORKSTATIONS * DEVICES_EACH
+    assert 0 < count <= MOST_ROWS, f"read {count} decisions to block a model and lift that"
+
+
 check_ruling_on_an_old_decision()
 with running(copies=2):
     admin_token = log_in_admin()
     agent_key = make_history(admin_token)
 check_every_list(admin_token, agent_key)
 check_rare_device(admin_token)
+check_block_and_lift(admin_token)
