@@ -205,3 +205,34 @@ pub proof fn removing_a_class_revokes(
     decide(device, port, trust, after, rulings, blocks) is :waiting
   }
 }
+
+// No rule or approval lets in a device that a block covers, on any port or as any class.
+pub proof fn a_blocked_device_is_never_admitted(
+  device: Device,
+  class: Name,
+  port: Port,
+  trust: Trust,
+  rules: [Rule],
+  rulings: [Ruling],
+  blocks: [Block],
+) {
+  require any block in blocks { is_within(block, device) }
+
+  claim decide(Device { ..device, class }, port, trust, rules, rulings, blocks).status() == :denied
+}
+
+// Whichever blocks are made or lifted, a device that ends up admitted would be admitted if there
+// had never been any, and by the same rule or approval.
+pub proof fn blocks_admit_nothing(
+  device: Device,
+  port: Port,
+  trust: Trust,
+  rules: [Rule],
+  rulings: [Ruling],
+  blocks: [Block],
+) {
+  claim if decide(device, port, trust, rules, rulings, blocks).status() == :admitted {
+    decide(device, port, trust, rules, rulings, blocks)
+      == decide(device, port, trust, rules, rulings, [])
+  }
+}

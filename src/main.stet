@@ -25,6 +25,11 @@ import ./workstations
 claim never uses access.decisions_to_add except [decisions.save]
 claim never uses decisions.save except [decisions.decide_batch]
 
+// At read committed, only this lock keeps what a decision has read true until it's saved.
+claim before decisions.decide_all_again(_, _, _) inside db.read_committed {
+  blocks.pause_decisions called
+}
+
 fn add_routes(edit router: http.Router<Text>) {
   // Only these two answer a caller who has no session or key.
   claim before http.Router.adds(_, route, _) {
