@@ -2,8 +2,8 @@
 
 An HTTP service on Postgres that decides which plugged-in devices a lab's workstations may use.
 Agents report each device. If its class is on the allowlist for its port's trust level, it's
-admitted, and otherwise it waits for an operator to approve or deny it on that port. Auditors can
-see why each decision was made.
+admitted, and otherwise it waits for an operator to approve or deny it on that port. An operator can
+also block a device, or a whole model, across the lab. Auditors can see why each decision was made.
 
 ## Running it
 Build it with `stet build`. It needs Postgres 14 or later, and makes its own tables and first admin.
@@ -14,7 +14,8 @@ Build it with `stet build`. It needs Postgres 14 or later, and makes its own tab
 That serves http://127.0.0.1:8080 on a development database. For a real one, set `DATABASE_URL` and
 run `tmp/main` itself. `HOST` and `PORT` say where it listens, and `HOSTS` lists the names that it
 answers to. Several copies can share a database, but decisions are saved one at a time, so more
-copies don't take more reports a second.
+copies don't take more reports a second. Reports wait while a block is made or lifted, which takes
+about two seconds for 5,000 sightings. Polls don't wait.
 
 When an admin leaves, disable their account, and replace the agents' keys that they made, which go on
 working until they're revoked. A workstation's list of keys says who made each.
@@ -38,11 +39,19 @@ Once it's up, this sets up a workstation, reports a drive, approves it and asks 
     api $agent POST /agent/reports '{"port": "back", "device": '"$drive}"   # waiting
     api $admin GET /decisions/2
 
+This blocks that drive on every port, and then lifts the block:
+
+    api $admin GET '/sightings?vendor=7&model=9&serial=S1'  # what it would hit
+    api $admin POST /blocks '{"vendor": 7, "model": 9, "serial": "S1", "reason": "malware"}'  # revoked is 1
+    api $agent GET /agent/sightings/1                       # denied, with a block_id
+    api $admin POST /blocks/1/lift '{"reason": "wiped and checked"}'
+    api $agent GET /agent/sightings/1                       # admitted, by the same approval
+
 ## Routes
 A *sighting* is one device on one port, a *rule* is one class on one allowlist, and a *ruling* is an
-approval or a denial. The trust levels are `untrusted`, `limited` and `trusted`. A sighting's
-`status` is `admitted`, `denied` or `waiting`, and an agent enables the device only if it's told
-`admitted`.
+approval or a denial. A *block* outranks both. The trust levels are `untrusted`, `limited` and
+`trusted`. A sighting's `status` is `admitted`, `denied` or `waiting`, and an agent enables the device
+only if it's told `admitted`.
 
 People send their session's token, and agents their key, as a bearer token. The roles are `auditor`,
 `operator` and `admin`, and each may do all that the earlier ones may.
@@ -77,24 +86,29 @@ Lists other than accounts and keys come as `items`, up to 100 at a time. Pass a 
 `?after=` for the rest. NOTES.md has the finer rules.
 
 ## What's proved, and what isn't
-**Proved** of the decision function, for any rules and rulings that it's given:
-- A device that's denied on a port isn't admitted there. Any other is admitted exactly when its class
-  is allowed at the port's level, or it has a serial and that exact device is approved on that
-  exact port.
+**Proved** of the decision function, for any rules, rulings and blocks that it's given:
+- A device that a block covers is denied, on any port and as any class. The decision names the oldest
+  such block, which is the one with the lowest id, and no rule or ruling.
+- A device that's denied on a port isn't admitted there. One that's neither blocked nor denied is
+  admitted exactly when its class is allowed at the port's level, or it has a serial and that exact
+  device is approved on that exact port.
+- Whichever blocks are made or lifted, a device is admitted only by the rule or approval that would
+  admit it if there were none.
 - No approval admits a device that has no serial.
 - Rulings on other ports make no difference to whether a device is admitted, and one approval never
   admits two devices, or one device on two ports.
 - Once a class is off an allowlist, a device that it admitted goes back to waiting when it's next
-  decided. Until then its agent is still told `admitted`.
+  decided, if nothing else has changed. Until then its agent is still told `admitted`.
 - An admission names exactly one rule or approval, and that one covers the device. If both cover it,
   it names the approval.
 
 **Proved** of the server:
-- No report succeeds without being decided afresh, by the trust level, rules and rulings that were
-  read for it.
+- No report succeeds without being decided afresh, by the trust level, rules, rulings and blocks that
+  were read for it.
 - A report isn't refused for its rate if the sighting that's found for it stands at `admitted`, and
   the decision function now says otherwise. Finding that sighting is only tested.
-- Every decision that it saves is the decision function's answer.
+- Every decision that it saves is the decision function's answer, whether for a report, a ruling, a
+  block or its lifting.
 - Every route but `POST /login` and `GET /healthz` needs a session or a key. Telling a good one from
   a bad one is only tested.
 
@@ -104,29 +118,35 @@ trust Stet's server library.
 **Checked by the database at each commit,** whatever program writes to it:
 - A new decision has its port's trust level, and an admission names one rule or approval that's in
   force and covers it.
-- While a device has a ruling on a port, each new decision there follows it. So no rule admits a
-  device that's denied.
+- A block is saved only if every sighting that it covers is left `denied`. While it's in force, each
+  new decision about such a device is `denied`, and names the oldest block that covers it.
+- While a device that isn't blocked has a ruling on a port, each new decision there follows it. So no
+  rule admits a device that's denied.
 - A device that has no serial is never given an approval.
 - A ruling comes into force, or goes out of it, only together with the decision that follows from that.
 - A new decision becomes its sighting's standing one, which can't be moved back to an older one.
 - No decision is changed or deleted. A rule that one names can only be removed, and such a ruling
   only withdrawn. A sighting keeps its device and port.
+- No block is deleted, or changed except to be lifted once.
 
-It doesn't check that a device which is left waiting has no rule, or that a new record has the right
-people and times. Nor does it stop another program from renaming a person or a workstation, which
-changes what auditors are shown for old decisions too.
+It doesn't check that a device which is left waiting has no rule, that lifting a block decides its
+devices again, or that a new record has the right people and times. Nor does it stop another program
+from renaming a person or a workstation, which changes what auditors are shown for old decisions too.
 
 **Only tested:**
 - That a device is stored and shown as it was reported, and told apart from one that differs in any
   field, even in its serial's case or spacing.
-- Finding the trust level, rules and rulings for a report.
-- That a ruling, rule or rating is saved as it was asked for, in its maker's name.
+- Finding the trust level, rules, rulings and blocks for a decision.
+- Which sightings a block or its lifting decides again, and the count of `revoked`.
+- That each of those answers within 10 seconds for 5,000 sightings, while every report gets 200.
+- That a ruling, rule, rating or block is saved as it was asked for, in its maker's name.
 - That a request which names a decision never overturns a later ruling or withdrawal.
 - That the queue shows each port's present level.
-- That the saved times put decisions, rules and rulings in the order that they took effect.
-- What the replies show, including whom auditors are told made each rule, ruling and rating.
-- That an auditor's search doesn't read the whole history. Two filters that seldom match together
-  can still read all that one of them matches.
+- That the saved times put decisions, rules, rulings and blocks in the order that they took effect.
+- What the replies show, including whom auditors are told made each rule, ruling, rating and block,
+  and that an agent is never told a block's reason or maker.
+- That an auditor's search doesn't read the whole history. A search by two filters can still read
+  all that one of them matches.
 - Which roles may call each route, the rules on sessions and keys, and that a report past the
   allowance which ends no admission gets 429 and stores nothing.
 - That an agent learns nothing of another workstation's devices or decisions, apart from how many
