@@ -1,10 +1,13 @@
 # Notes
 
 ## Open questions
-- Is a block's reply meant to be flat? `revoked` is sent beside the block's own fields, and not
-  beside a field named `block`.
-- Does "all spaces" cover other white space? A reason that's only tabs, line breaks or Unicode's
-  spaces gets 400 too.
+A retry is meant to get the first reply, and to add no decision. In two cases that would break a
+rule that must always hold, so the rule is kept. Is that what's wanted?
+- If its sighting has had a later decision, a retry gets that one (rule 6). The first reply could
+  enable a device that has since been blocked or denied, or disable one that has been approved.
+- If its sighting stands at `admitted`, and the rule that it names has been removed or nothing admits
+  it now, a retry adds a decision (rules 1 and 3). Otherwise an agent that kept its `report_id` would
+  be told `admitted` for good.
 
 ## What must always hold
 1. A device is admitted only if its class is on the allowlist for its port's trust level, or an
@@ -27,6 +30,9 @@
     reported or approved as the block was being made.
 12. Lifting a block admits only what a rule or an approval in force admits then.
 13. A block's record is never lost, and never changes except to be lifted once.
+14. Copies of one report that arrive together are saved once.
+15. A report is never taken for a retry of one from another workstation, or about another port or
+    device.
 
 ## Other rules
 - A port is a name on one workstation. It's untrusted until an admin rates it.
@@ -42,7 +48,7 @@
 - An empty filter filters nothing, so `?serial=` doesn't find the devices that have none.
 - A port or a class that's named `.` or `..` can't go in a path, so it can't be rated or allowed.
 - A ruling or its withdrawal takes effect at once. Adding or removing a class, or rating a port,
-  takes effect at each device's next report.
+  takes effect at each device's next report that's decided.
 - A device's "next report" is that device's on that port, and admissions don't expire. So one that
   stays plugged in stays admitted until its agent reports it again.
 - A denial outranks an allowlist, even one that gets the device's class later.
@@ -70,15 +76,26 @@
 - Blocking and lifting are each all or nothing, use no workstation's allowance, and leave
   `reported_at` alone. Each answers within 10 seconds for a model that has 5,000 sightings. Reports,
   rulings and changes to allowlists or trust wait for it to finish.
+- The reply to a new block has `revoked` beside the block's own fields.
 - Blocks may overlap, but one with the same vendor, model and serial (or none given) as a block in
   force gets 409 `already_blocked`. A second lift gets 409 `already_lifted`.
-- The reason for a block or its lifting is 1 to 500 characters, with no NUL, and not all spaces. It's
-  kept as it was sent. A null or an unknown field in either body gets 400, even for an unknown block.
-- Every report that's accepted adds a decision, even a repeated one. Idempotency keys are ignored.
+- The reason for a block or its lifting is 1 to 500 characters, with no NUL, and not only white space
+  of any kind. It's kept as it was sent. A null or an unknown field in either body gets 400, even for
+  an unknown block.
+- Every report that's accepted adds a decision, unless it's a retry. Idempotency keys are ignored.
+- A `report_id` is optional, and has the limits of a port's name. Anything else, even null, gets 400.
+- A report is a retry if an earlier one that got 200 had the same workstation, port, device and
+  `report_id`, by any key, at any copy of the server and however long ago. One that was saved, but
+  whose reply was lost, counts as having got 200.
+- A retry gets its sighting as it stands, which is the first reply unless there has been a later
+  decision. It never changes `reported_at`.
+- A retry is decided only if its sighting stands at `admitted`, and either the rule that it names has
+  been removed or nothing admits it now. So a device that's waiting isn't admitted by a retry, even
+  if its class has since been allowed.
 - A workstation may send each copy of the server 600 reports at once, and 3,600 an hour. All of its
-  keys share that allowance. Past it, a report gets 429 and stores nothing, unless its sighting
-  stands at `admitted` and would now be anything else. That one is decided and saved as usual. One
-  that would only be admitted by another rule gets 429.
+  keys share that allowance, and retries use it too. Past it, a report or a retry gets 429 and stores
+  nothing, unless its sighting stands at `admitted` and would now be anything else. That one is
+  decided and saved as usual. One that would only be admitted by another rule gets 429.
 - Accounts are disabled, and never deleted. An admin can't disable their own, or change its role.
 - Disabling an admin leaves the agents' keys that they made.
 - A new account needn't change its first password.
