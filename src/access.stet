@@ -114,6 +114,18 @@ pub fn Agent.sightings(self) -> Writable<Sightings> {
   Sightings.rows().restrict_to("workstation_id = {@workstation_id}")
 }
 
+pub type Reports {}
+
+Reports is tables.OfParent {
+  Parent = Sightings
+  name = "report"
+  parent_column = "sighting_id"
+}
+
+pub fn Agent.reports(self) -> sql.Writable<Reports, sql.Children> {
+  Reports.under(@sightings().as_parents()).writable()
+}
+
 pub type Rulings {}
 Rulings is tables.Shared { name = "ruling" }
 

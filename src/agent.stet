@@ -7,7 +7,7 @@ import server/http { SignedIn }
 import server/rate
 import server/row
 import server/verbs { Verbs }
-import ./access { Agent, Paging }
+import ./access { Agent, Paging, Sightings }
 import ./admission { Device, Name }
 import ./decisions { Sighting, Standing }
 
@@ -30,13 +30,19 @@ fn identify(caller: SignedIn<Text>) -> Identity {
 // A revocation may go past it, but there's at most one of those for each admission.
 const reports = rate.Rate { name: "reports", n: 3600, per: 1h, burst: 600 }
 
-data Report is Json { port: Name, device: Device }
+// An agent sends the same `report_id` with each try. A null is refused, since an agent that sends
+// one has lost the id that it meant to send.
+data Report { port: Name, device: Device, report_id: Name? = none }
+Report is Json { null_is_none = false }
 
 data OverAllowance {}
 
-// Each report is decided afresh, which is how an admission ends once its rule has gone.
+// Each report but a retry is decided afresh, which is how an admission ends once its rule has gone.
 fn report(caller: SignedIn<Text>, sent: Report) -> Standing {
-  claim if succeeds { decisions.decide_again returned result }
+  claim if succeeds {
+    decisions.decide_again returned result
+      or (sent.report_id is not none and decisions.tell_again returned result)
+  }
 
   // A report is refused for its rate only once it's known not to end an admission.
   claim before rate.over_limit_error { last ends_admission(_, _, sent) returned false }
@@ -49,6 +55,10 @@ fn report(caller: SignedIn<Text>, sent: Report) -> Standing {
       fail OverAllowance {}
     }
 
+    if find_retried(edit tx, agent, sent) is some(sighting) {
+      return decisions.tell_again(edit tx, agent.sightings(), sighting)
+    }
+
     device = sent.device
     sighting = row.required(tx.execute_one<Sighting>("""
       insert into {agent.sightings()} (workstation_id, port, class, vendor, model, serial)
@@ -58,10 +68,35 @@ fn report(caller: SignedIn<Text>, sent: Report) -> Standing {
       do update set reported_at = clock_timestamp()
       returning *
       """))
+    if sent.report_id is some(id) {
+      tx.execute(
+        "insert into {agent.reports().under_parent(sighting.id)} (report_id) values ({id})"
+      )
+    }
+
     decisions.decide_again(edit tx, agent.sightings(), sighting)
   }) catch OverAllowance(_) {
     fail rate.over_limit_error(reports, key)
   }
+}
+
+// The sighting that the report is about, if there is one yet.
+fn Report.sighting(self, agent: Agent) -> sql.Rows<Sightings> {
+  Device { class, vendor, model, serial } = @device
+  agent.sightings().read_only().where("""
+    port = {@port} and class = {class}
+      and vendor = {vendor} and model = {model} and serial = {serial}
+    """)
+}
+
+// If the report is a retry, this finds its sighting, and locks it as saving a report would.
+fn find_retried(edit tx: Tx, agent: Agent, sent: Report) -> Sighting? {
+  report_id = try sent.report_id
+  id = try tx.one<Int>("""
+    select sighting_id from {agent.reports()}
+    where sighting_id = (select id from {sent.sighting(agent)}) and report_id = {report_id}
+    """)
+  row.required(tx.find_for_update<Sighting>(agent.sightings(), id))
 }
 
 // This only reads, so that a flood of refused reports locks no row and uses up no ids.
@@ -73,13 +108,7 @@ fn ends_admission(edit tx: Tx, agent: Agent, sent: Report) -> Bool {
     }
   }
 
-  device = sent.device
-  sighting = tx.one<Sighting>("""
-    select * from {agent.sightings()}
-    where port = {sent.port} and class = {device.class}
-      and vendor = {device.vendor} and model = {device.model} and serial = {device.serial}
-    """)
-    else return false
+  sighting = tx.one<Sighting>("select * from {sent.sighting(agent)}") else return false
   decisions.would_revoke(edit tx, sighting)
 }
 

@@ -1,9 +1,9 @@
 import tasks
-import server/scenarios { move_clock, wait }
+import server/scenarios { TestClient, kill, move_clock, start, wait }
 import server/test_db
 import ./lab {
-  Lab, device_json, new_agent, new_workstation, plug_in, polled_status, saved_rows, send_report,
-  use_up_allowance, with_lab,
+  Lab, block_json, device_json, ids_in, new_agent, new_workstation, plug_in, polled_status,
+  saved_rows, send_report, use_up_allowance, with_lab,
 }
 
 with scenarios
@@ -179,7 +179,7 @@ type Change = nothing | class_added | class_removed | class_replaced | lowered |
 
 // Gives each workstation that story, for a class and a trusted port that both have this name.
 // Returns the status that their agents were last told.
-fn act_out(benches: [Lab], name: Str, past: Past, change: Change) -> Text? {
+fn act_out(benches: [Lab], name: Str, past: Past, change: Change, report_id: Str? = none) -> Text? {
   admin = benches[0].root
   rule = "/allowlists/trusted/{name}"
   if past == :allowlisted { _ = admin.put(rule, "") }
@@ -188,7 +188,7 @@ fn act_out(benches: [Lab], name: Str, past: Past, change: Change) -> Text? {
   for bench in benches {
     bench.rate_port(name, "trusted")
     if past != :unseen {
-      id = plug_in(bench.agent, name, name).int_at("id")
+      id = plug_in(bench.agent, name, name, report_id: report_id).int_at("id")
       if past == :approved { _ = bench.olga.post("/queue/{id}/approve", "") }
       if past == :denied { _ = bench.olga.post("/queue/{id}/deny", "") }
       status = polled_status(bench.agent, id)
@@ -305,5 +305,187 @@ test "an admission that isn't reported again doesn't expire" {
     _ = plug_in(bench.agent, "front", serial: "S2")
     move_clock(24h * 400)
     expect polled_status(bench.agent, id) == "admitted"
+  })
+}
+
+// ## Retries
+
+fn Lab.decision_count(self, serial: Str = "") -> Int {
+  @olga.get("/decisions?serial={serial}").int_at("items.size")
+}
+
+test "a retry gets the first reply and saves nothing, and any other report adds a decision" {
+  with_lab(bench => {
+    _ = bench.allow("untrusted", "storage")
+    first = plug_in(bench.agent, "back", report_id: "r1")
+    expect first.status() == 200 and first.text_at("status") == "admitted"
+    expect bench.agent.get("/agent/sightings/{first.int_at("id")}").body == first.body
+
+    before = saved_rows()
+    for _ in 0..2 {
+      wait(1s)
+      retried = plug_in(bench.agent, "back", report_id: "r1")
+      expect retried.status() == 200 and retried.body == first.body
+    }
+
+    expect saved_rows() == before and bench.decision_count("S1") == 1
+
+    for i, report_id in [some("r2"), none, none] {
+      reply = plug_in(bench.agent, "back", report_id: report_id)
+      expect reply.text_at("reported_at") != first.text_at("reported_at")
+      expect bench.decision_count("S1") == i + 2
+    }
+  })
+}
+
+test "a retry may come by another key, after a restart and years later" {
+  with_lab(bench => {
+    first = plug_in(bench.agent, "back", report_id: "r1")
+    second = plug_in(bench.agent, "back", serial: "S2", report_id: "r2")
+    expect first.text_at("status") == "waiting" and second.text_at("status") == "waiting"
+
+    keys = "/workstations/{bench.workstation_id}/keys"
+    old_key_id = bench.root.get(keys).text_at("0.id")
+    renewed = new_agent(bench.root, bench.workstation_id)
+    expect bench.root.delete("{keys}/{old_key_id}").status() == 204
+    expect plug_in(bench.agent, "back", report_id: "r1").status() == 401
+    expect plug_in(renewed, "back", report_id: "r1").body == first.body
+    expect ids_in(bench.olga.get("/queue")) == [first.int_at("id"), second.int_at("id")]
+    expect bench.decision_count("S1") == 1 and bench.decision_count("S2") == 1
+
+    kill()
+    move_clock(24h * 1000)
+    start([])
+    expect plug_in(renewed, "back", report_id: "r1").body == first.body
+  })
+}
+
+test "a report isn't a retry of one from another workstation, or about another port or device" {
+  with_lab(bench => {
+    other = new_agent(bench.root, new_workstation(bench.root, "other"))
+    sent: List<(TestClient, Str, Text)> = [
+      (bench.agent, "front", device_json()),
+      (bench.agent, "back", device_json()),
+      (other, "front", device_json()),
+      (bench.agent, "front", device_json(serial: "S2")),
+      (bench.agent, "front", device_json(serial: "s1")),
+      (bench.agent, "front", device_json(serial: "")),
+      (bench.agent, "front", device_json("keyboard")),
+      (bench.agent, "front", device_json(vendor: 8)),
+      (bench.agent, "front", device_json(model: 8)),
+    ]
+
+    // The second id is new to sightings that are already there.
+    for round, id in ["r1", "r2"] {
+      firsts = sent.map(((agent, port, device)) => send_report(agent, port, device, id).body)
+      expect bench.olga.get("/sightings").int_at("items.size") == sent.size
+      expect bench.decision_count() == (round + 1) * sent.size
+
+      expect sent.map(((agent, port, device)) => send_report(agent, port, device, id).body)
+        == firsts
+      expect bench.decision_count() == (round + 1) * sent.size
+    }
+  })
+}
+
+test "a report's id has the limits of a port's name" {
+  with_lab(bench => {
+    for bad in ["null", `""`, `"R 1"`, "5"] {
+      body = "\{\"port\":\"front\",\"device\":{device_json()},\"report_id\":{bad}\}"
+      expect bench.agent.post("/agent/reports", body).status() == 400
+    }
+
+    expect plug_in(bench.agent, "front", report_id: "a".repeat(65)).status() == 400
+    expect saved_rows().is_empty()
+    for good in ["a".repeat(64), "0b9f6c1e-7d52-4a38-9c41-5e2f8a6d3b70"] {
+      expect plug_in(bench.agent, "front", report_id: good).status() == 200
+    }
+  })
+}
+
+test "a report that was refused isn't remembered, and retries use up the allowance" {
+  set_time_limit(2m)
+  with_lab(bench => {
+    use_up_allowance(bench.agent, device_json(serial: "S2"))
+    before = saved_rows()
+    expect plug_in(bench.agent, "back", report_id: "r1").status() == 429
+    expect saved_rows() == before
+
+    wait(5s)
+    first = plug_in(bench.agent, "back", report_id: "r1")
+    expect first.status() == 200 and first.text_at("status") == "waiting"
+
+    statuses = List.filled_by(10, _ => plug_in(bench.agent, "back", report_id: "r1").status())
+    expect statuses[0] == 200 and statuses[9] == 429
+    expect bench.decision_count("S1") == 1
+  })
+}
+
+test "a retry is told a later decision, and never one that has been overturned" {
+  (is_allowed, path, body, status) = each(
+    (false, "/queue/1/approve", "", "admitted"),
+    (false, "/queue/1/deny", "", "denied"),
+    (true, "/blocks", block_json("S1"), "denied"),
+  )
+  with_lab(bench => {
+    if is_allowed { _ = bench.allow("trusted", "storage") }
+    first = plug_in(bench.agent, "front", report_id: "r1")
+    _ = bench.olga.post(path, body)
+
+    before = saved_rows()
+    retried = plug_in(bench.agent, "front", report_id: "r1")
+    expect retried.text_at("status") == status and retried.int_at("decision_id") == 2
+    expect retried.text_at("reported_at") == first.text_at("reported_at")
+    expect saved_rows() == before
+  })
+}
+
+test "a retry is decided only in place of an admission whose grounds have gone" {
+  set_time_limit(2m)
+  with_lab(bench => {
+    var decided = List<Text>()
+    for past in [Past.waiting, :allowlisted, :approved, :denied] {
+      for change in Change.all {
+        name = "{past.name}.{change.name}"
+        _ = act_out([bench], name, past, change, report_id: "r1")
+        id = bench.olga.get("/decisions").int_at("items.0.sighting_id")
+        before = bench.agent.get("/agent/sightings/{id}")
+
+        wait(1s)
+        retried = plug_in(bench.agent, name, name, report_id: "r1")
+        expect retried.body == bench.agent.get("/agent/sightings/{id}").body
+        expect retried.text_at("reported_at") == before.text_at("reported_at")
+        expect plug_in(bench.agent, name, name, report_id: "r1").body == retried.body
+        if retried.body != before.body { decided.push("{name}: {retried.text_at("status")}") }
+      }
+    }
+
+    expect decided == [
+      "allowlisted.class_removed: waiting",
+      "allowlisted.class_replaced: admitted",
+      "allowlisted.lowered: waiting",
+    ]
+  })
+}
+
+test "removing a class revokes at a retry, even with no allowance left" {
+  set_time_limit(2m)
+  with_lab(bench => {
+    _ = bench.allow("trusted", "storage")
+    for serial in ["S1", "S2"] {
+      _ = plug_in(bench.agent, "front", serial: serial, report_id: "r1")
+    }
+
+    _ = bench.root.delete("/allowlists/trusted/storage")
+
+    use_up_allowance(bench.agent)
+    expect plug_in(bench.agent, "front", report_id: "r1").text_at("status") == "waiting"
+    expect plug_in(bench.agent, "front", report_id: "r1").status() == 429
+
+    // A new report that gets past the allowance is remembered like any other.
+    revoked = plug_in(bench.agent, "front", serial: "S2", report_id: "r2")
+    expect revoked.text_at("status") == "waiting"
+    wait(5s)
+    expect plug_in(bench.agent, "front", serial: "S2", report_id: "r2").body == revoked.body
   })
 }

@@ -365,5 +365,15 @@ pub Migrations is db.Schema {
         """,
     ),
     db.step("drop_decision_with_ruling", "drop index concurrently if exists decision_with_ruling"),
+    // The reports that came with an id. One only has to be new for its device and port.
+    db.step(
+      "create_report",
+      """
+        create table report (
+          sighting_id bigint not null references sighting,
+          report_id text not null,
+          primary key (sighting_id, report_id))
+        """,
+    ),
   ]
 }

@@ -147,6 +147,21 @@ pub fn decide_again(edit tx: Tx, sightings: Writable<Sightings>, sighting: Sight
   row.required(tx.find<Standing>(standings(sightings.read_only()), sighting.id))
 }
 
+// Answers a retry with the sighting's standing decision, since an earlier one may have been
+// overturned. It only makes a new one in place of an admission whose grounds have gone.
+pub fn tell_again(edit tx: Tx, sightings: Writable<Sightings>, sighting: Sighting) -> Standing {
+  standing = row.required(tx.find<Standing>(standings(sightings.read_only()), sighting.id))
+  if standing.status != :admitted { return standing }
+  if read_grounds(edit tx, [sighting]).upholds(sighting, standing.rule_id) { return standing }
+  decide_again(edit tx, sightings, sighting)
+}
+
+// Says whether the sighting would still be admitted, and any rule that admitted it is in force.
+fn Grounds.upholds(self, sighting: Sighting, rule_id: Int?) -> Bool {
+  @decide(sighting).outcome.status == :admitted
+    and (rule_id is none or @rules.any(rule => rule_id == some(rule.id)))
+}
+
 // Each sighting is compared with all that's read for its batch, so a batch can't be huge.
 const batch_size = 250
 

@@ -53,13 +53,20 @@ pub fn device_json(
     .finish()
 }
 
-pub fn send_report(agent: TestClient, port: Str, device: Str) -> Reply {
-  agent.post("/agent/reports", "\{\"port\":{json.quote(port)},\"device\":{device}\}")
+pub fn send_report(agent: TestClient, port: Str, device: Str, report_id: Str? = none) -> Reply {
+  extra = report_id.map(id => ",\"report_id\":{json.quote(id)}") else ""
+  agent.post("/agent/reports", "\{\"port\":{json.quote(port)},\"device\":{device}{extra}\}")
 }
 
 // Has an agent report a device, which is a certain drive unless the caller says otherwise.
-pub fn plug_in(agent: TestClient, port: Str, class: Str = "storage", serial: Str = "S1") -> Reply {
-  send_report(agent, port, device_json(class, serial: serial))
+pub fn plug_in(
+  agent: TestClient,
+  port: Str,
+  class: Str = "storage",
+  serial: Str = "S1",
+  report_id: Str? = none,
+) -> Reply {
+  send_report(agent, port, device_json(class, serial: serial), report_id)
 }
 
 pub fn polled_status(agent: TestClient, sighting_id: Int) -> Text {
@@ -110,6 +117,7 @@ pub fn use_up_allowance(agent: TestClient, device: Text? = none) {
 pub fn saved_rows() -> List<List<Text?>> {
   test_db.rows("""
     select sighting::text from sighting
+    union all select report::text from report
     union all select decision::text from decision
     union all select ruling::text from ruling
     union all select block::text from block
