@@ -15,6 +15,7 @@ type Level = untrusted | limited | trusted
 type Class = storage | camera
 type Admin = root | ada
 type Operator = olga | otto
+type ReportId = r1 | r2
 
 // Each differs from the drive in one way.
 table Gadget   | class: Class | vendor: Int | model: Int | serial: Str {
@@ -39,6 +40,8 @@ data Plug { socket: Socket, gadget: Gadget }
 type Step =
   | report(Plug)
   | report_all_again
+  | report_with_id(Plug, ReportId)
+  | retry_all
   | report_and_rule(Plug, Operator, is_approval: Bool)
   | rule_on_oldest_waiting(Operator, is_approval: Bool)
   | rule_naming_each_decision(Operator, is_approval: Bool)
@@ -112,6 +115,7 @@ data Model {
   blocks: Map<Int, Block> = Map(),  // In the order that they were made
   sightings: Map<Plug, Sighting> = Map(),
   decisions: List<Decision> = [],
+  accepted: Set<(Plug, ReportId)> = Set(),
 
   // The decisions that had been made when a ruling on the plug was last made or withdrawn
   outdated: Map<Plug, List<Decision>> = Map(),
@@ -151,6 +155,13 @@ fn Model.refusal(self, plug: Plug, is_approval: Bool, seen: Decision?) -> Text? 
   decision = try seen
   is_outdated = @outdated.get(plug) is some(earlier) and earlier.has(decision)
   if decision.sighting_id != sighting.id or is_outdated { "stale" } else { none }
+}
+
+// Says whether the plug stands admitted on grounds that have gone.
+fn Model.is_due_for_revoking(self, plug: Plug) -> Bool {
+  rule_id = @sightings[plug].rule_id else return false
+  @rules[rule_id].removed_by is not none
+    or not @rules_in_force.has((@level_of(plug.socket), plug.gadget.class))
 }
 
 // Decides about the plug, and expects `reply` to show that. Only new ids come from the server.
@@ -241,6 +252,8 @@ fn Run.take_step(edit self, step: Step) {
   match step {
     :report(plug) => @report(plug)
     :report_all_again => for plug in @model.sightings.keys() { @report(plug) }
+    :report_with_id(plug, id) => @report(plug, id)
+    :retry_all => for (plug, id) in @model.accepted.keys() { @report(plug, id) }
     :report_and_rule(plug, operator, is_approval) => {
       @report(plug)
       @rule_on(plug, operator, is_approval)
@@ -275,10 +288,20 @@ fn Run.take_step(edit self, step: Step) {
   }
 }
 
-fn Run.report(edit self, plug: Plug) {
+fn Run.report(edit self, plug: Plug, id: ReportId? = none) {
   Plug { socket, gadget } = plug
   device = device_json(gadget.class.name, gadget.vendor, gadget.model, gadget.serial)
-  @model.expect_decision(plug, send_report(@agents[socket.workstation], socket.port, device))
+  reply = send_report(@agents[socket.workstation], socket.port, device, id?.name)
+  if id is some(given) {
+    if @model.accepted.has((plug, given)) and not @model.is_due_for_revoking(plug) {
+      expect json.decode<Sighting>(reply.body) == @model.sightings[plug]
+      return
+    }
+
+    @model.accepted.add((plug, given))
+  }
+
+  @model.expect_decision(plug, reply)
 }
 
 fn Run.rule_on(
@@ -433,6 +456,8 @@ fn expect_agreement(steps: [Step]) {
       run.take_step(step)
       run.expect_same_sightings()
     }
+
+    run.take_step(:retry_all)
 
     // However the steps fell, each ruling and block now meets every lookalike and every other port.
     for socket in Socket.all {
@@ -599,4 +624,31 @@ test "the server agrees with the model on which decisions a block leaves stale" 
     :withdraw_oldest(:olga),
     :rule_naming_each_decision(:olga, is_approval: true),
   ])
+}
+
+test "the server agrees with the model on retries, whatever has happened since the first try" {
+  set_time_limit(2m)
+  drive = Plug { socket: :first_front, gadget: :drive }
+  var steps: List<Step> =
+    Socket.all.map(socket => { Step.report_with_id(Plug { socket, gadget: :drive }, :r1) })
+
+  story: List<Step> = [
+    :toggle_class(:root, :untrusted, :storage),
+    :report_with_id(drive, :r2),
+    :rule_on_oldest_waiting(:olga, is_approval: true),
+    :rule_on_oldest_waiting(:otto, is_approval: false),
+    :block(:olga, :drive, is_whole_model: false),
+    :lift(:ada, is_oldest: true),
+
+    // The port's new level admits the drive too, so its admission lasts until its own rule goes.
+    :toggle_class(:ada, :limited, :storage),
+    :rate(:root, :first_front, :limited),
+    :toggle_class(:root, :untrusted, :storage),
+    :restart,
+    :withdraw_oldest(:otto),
+    :rate(:ada, :first_front, :trusted),
+  ]
+  for step in story { steps.append([step, :retry_all]) }
+
+  expect_agreement(steps)
 }
