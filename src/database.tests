@@ -200,6 +200,13 @@ test "a device that has no serial can't be given an approval" {
   })
 }
 
+test "a report's id is saved only once for each sighting" {
+  with_history(() => {
+    expect outcome(["insert into report values (1, 'r1'), (1, 'r2'), (2, 'r1')"]) == "saved"
+    expect outcome(["insert into report values (1, 'r1')"]) == "report_pkey"
+  })
+}
+
 // ## Blocks
 
 fn add_block(id: Int, model: Int, serial: Str?) -> sql.Statement {

@@ -106,6 +106,54 @@ test "whatever fails, an approval is saved whole with its decision, or not at al
   })
 }
 
+test "copies of a report that come at once are saved once" {
+  set_time_limit(5m)
+  is_known = each(true, false)
+  with_lab(bench => {
+    if is_known { _ = plug_in(bench.agent, "front") }
+    replies = simulate(only: [], () => {
+      tasks.map_index(3, _ => plug_in(bench.agent, "front", report_id: "r1"))
+    })
+
+    expect replies.all(reply => reply.status() == 200 and reply.body == replies[0].body)
+    expect bench.olga.get("/decisions").int_at("items.size") == if is_known { 2 } else { 1 }
+  })
+}
+
+test "retries that race with a removal or a block end the admission once" {
+  set_time_limit(5m)
+  is_block = each(true, false)
+  with_lab(bench => {
+    _ = bench.allow("trusted", "storage")
+    _ = plug_in(bench.agent, "front", report_id: "r1")
+    simulate(only: [], () => {
+      _ = tasks.map_index(3, i => if i > 0 {
+        expect plug_in(bench.agent, "front", report_id: "r1").status() == 200
+      } else if is_block {
+        expect bench.olga.post("/blocks", block_json("S1")).status() == 201
+        expect plug_in(bench.agent, "front", report_id: "r1").text_at("status") == "denied"
+      } else {
+        expect bench.root.delete("/allowlists/trusted/storage").status() == 204
+        expect plug_in(bench.agent, "front", report_id: "r1").text_at("status") == "waiting"
+      })
+    })
+
+    expect bench.olga.get("/decisions").int_at("items.size") == 2
+  })
+}
+
+test "whatever fails, a report that's sent again with its id counts once" {
+  set_time_limit(5m)
+  with_lab(bench => {
+    _ = plug_in(bench.agent, "front")
+    first = simulate(() => plug_in(bench.agent, "front", report_id: "r1"))
+    retried = plug_in(bench.agent, "front", report_id: "r1")
+    expect retried.status() == 200
+    if first.end is :status(200) { expect retried.body == first.body }
+    expect bench.olga.get("/decisions").int_at("items.size") == 2
+  })
+}
+
 // ## Callers
 // The people share everything, so what matters for them is their roles.
 
@@ -125,6 +173,7 @@ fn set_up_team(name: Str) -> Customer {
   }
 
   ids = ["a", "b", "c", "d"].map(serial => plug_in(agent, "front", serial: serial).int_at("id"))
+  _ = plug_in(agent, "front", serial: "c", report_id: "r1")
   _ = operator.post("/queue/{ids[0]}/approve", "")
   _ = operator.post("/queue/{ids[1]}/deny", "")
   _ = lift_block(admin, operator.post("/blocks", block_json("d")).int_at("id"))
@@ -138,6 +187,7 @@ fn set_up_team(name: Str) -> Customer {
       ([operator], "select * from block where lifted_at is not null"),
       ([auditor], "select * from sighting"),
       ([auditor], "select * from decision"),
+      ([admin, operator, auditor], "select * from report"),
       ([operator, auditor, agent], "select * from workstation"),
       ([operator, auditor, agent], "select * from rule"),
       ([operator, auditor, agent], "select * from port"),

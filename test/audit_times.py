@@ -54,6 +54,13 @@ def report_all(agent):
         call(n, agent, "POST", "/agent/reports", {"port": "front", "device": device})
 
 
+def retry_all(agent):
+    """Most of these are retries, which are decided only if they meet an admission that's due to end."""
+    for n in range(2 * REPORTS_EACH):
+        device = {"class": "storage", "vendor": 7, "model": 9, "serial": "S1"}
+        call(n, agent, "POST", "/agent/reports", {"port": "front", "device": device, "report_id": f"r{n // 5}"})
+
+
 def add_and_remove_class(admin):
     for method in ["PUT", "DELETE"]:
         call(0, admin, method, "/allowlists/trusted/storage", status=204)
@@ -97,8 +104,9 @@ def race(admin):
         while not all(report.done() for report in reports):
             change(admin)
 
-    with ThreadPoolExecutor(len(agents) + 5) as pool:
+    with ThreadPoolExecutor(len(agents) + 9) as pool:
         reports = [pool.submit(report_all, agent) for agent in agents] + [pool.submit(report_camera)]
+        reports += [pool.submit(retry_all, agent) for agent in agents[:4]]
         kinds = [add_and_remove_class, rate_port, rule_and_withdraw, block_and_lift]
         changes = [pool.submit(repeat, one) for one in kinds]
         for job in reports + changes:

@@ -1,5 +1,5 @@
 #!/usr/bin/env python3
-"""Checks that no search, list, ruling or block slows down as decisions pile up.
+"""Checks that no search, list, ruling, block or retry slows down as decisions pile up.
 
 It counts the rows that Postgres reads, which doesn't depend on the machine's speed.
 """
@@ -27,9 +27,9 @@ FILTERS = {
 MOST_ROWS = 2000
 
 
-def report(agent, device_class, serial):
+def report(agent, device_class, serial, **fields):
     device = {"class": device_class, "vendor": 7, "model": 9, "serial": serial}
-    return call(0, agent, "POST", "/agent/reports", {"port": "front", "device": device})
+    return call(0, agent, "POST", "/agent/reports", {"port": "front", "device": device} | fields)
 
 
 def repeat_reports(device_class, times):
@@ -72,7 +72,7 @@ def make_history(admin):
     return agent
 
 
-def rows_read():
+def rows_read(table="decision"):
     """A connection's counts are only complete once it has closed, so this waits for the server's."""
     others = """
         select count(*) from pg_stat_activity
@@ -80,9 +80,9 @@ def rows_read():
         """
     while sql(others) != "0":
         time.sleep(0.02)
-    return int(sql("""
-        select seq_tup_read + (select sum(idx_tup_read) from pg_stat_user_indexes where relname = 'decision')
-        from pg_stat_user_tables where relname = 'decision'
+    return int(sql(f"""
+        select seq_tup_read + (select sum(idx_tup_read) from pg_stat_user_indexes where relname = '{table}')
+        from pg_stat_user_tables where relname = '{table}'
         """))
 
 
@@ -163,6 +163,17 @@ def check_block_and_lift(admin):
     assert 0 < count <= MOST_ROWS, f"read {count} decisions to block a model and lift that"
 
 
+def check_retry(agent):
+    """Every report so far had an id. Telling a new one from a retry mustn't read the others."""
+    sql("insert into report select sighting_id, 'r' || id from decision; analyze report")
+    before = rows_read("report") + rows_read("decision")
+    with running(copies=1):
+        first, retried = [report(agent, "storage", f"S{WORKSTATIONS - 1}-0", report_id="new") for _ in range(2)]
+    count = rows_read("report") + rows_read("decision") - before
+    assert retried == first
+    assert 0 < count < REPEATS / 10, f"read {count} rows for a report and its retry"
+
+
 check_ruling_on_an_old_decision()
 with running(copies=2):
     admin_token = log_in_admin()
@@ -170,3 +181,4 @@ with running(copies=2):
 check_every_list(admin_token, agent_key)
 check_rare_device(admin_token)
 check_block_and_lift(admin_token)
+check_retry(agent_key)

@@ -2,12 +2,14 @@
 """Runs two copies of the built server on one database, with the largest report and a busy lab."""
 import time
 from concurrent.futures import ThreadPoolExecutor
-from threading import Event
+from threading import Barrier, Event
+from urllib.parse import urlencode
 
 from lab import add_agent, all_items, call, log_in_admin, running, send
 
 WORKSTATIONS = 12
 REPORTS_EACH = 40
+COPIES = 12
 LONGEST_SERIAL = "".join(chr(0x20000 + i * 131) for i in range(255))
 LARGEST_DEVICE = {"class": "c" * 64, "vendor": 2**32 - 1, "model": 2**32 - 1, "serial": LONGEST_SERIAL}
 
@@ -80,8 +82,38 @@ def check_busy_lab(admin):
     assert len(all_items(admin, "/decisions")) == earlier + 2 * WORKSTATIONS * REPORTS_EACH
 
 
+def decision_count(admin, report):
+    return len(all_items(admin, f"/decisions?{urlencode({'serial': report['device']['serial']})}"))
+
+
+def check_copies_at_once(admin, agent, report):
+    """Half go to each server. Returns the reply that they all got."""
+    earlier = decision_count(admin, report)
+    ready = Barrier(COPIES)
+
+    def send_copy(n):
+        ready.wait()
+        return call(n, agent, "POST", "/agent/reports", report)
+
+    with ThreadPoolExecutor(COPIES) as pool:
+        replies = list(pool.map(send_copy, range(COPIES)))
+    assert replies == [replies[0]] * COPIES, replies
+    assert decision_count(admin, report) == earlier + 1
+    return replies[0]
+
+
 with running(copies=2):
     token = log_in_admin()
     check_largest_report(token)
     check_busy_lab(token)
     check_revocation_in_a_flood(token)
+
+    key = add_agent(token, "retrying")
+    for n in range(10):
+        check_copies_at_once(token, key, {"port": "p" * 64, "device": LARGEST_DEVICE, "report_id": str(n) * 64})
+    drive = {"port": "back", "device": {"class": "storage", "vendor": 7, "model": 9, "serial": "R"}, "report_id": "r1"}
+    first_reply = check_copies_at_once(token, key, drive)
+
+with running(copies=1):
+    assert call(0, key, "POST", "/agent/reports", drive) == first_reply
+    assert decision_count(token, drive) == 1
