@@ -40,8 +40,11 @@ data OverAllowance {}
 // Each report but a retry is decided afresh, which is how an admission ends once its rule has gone.
 fn report(caller: SignedIn<Text>, sent: Report) -> Standing {
   claim if succeeds {
-    decisions.decide_again returned result
-      or (sent.report_id is not none and decisions.tell_again returned result)
+    last find_retried(_, _, sent) returned found and match found {
+      some(sighting) =>
+        sent.report_id is not none and decisions.tell_again(_, _, sighting) returned result
+      none => decisions.decide_again returned result
+    }
   }
 
   // A report is refused for its rate only once it's known not to end an admission.

@@ -150,10 +150,38 @@ pub fn decide_again(edit tx: Tx, sightings: Writable<Sightings>, sighting: Sight
 // Answers a retry with the sighting's standing decision, since an earlier one may have been
 // overturned. It only makes a new one in place of an admission whose grounds have gone.
 pub fn tell_again(edit tx: Tx, sightings: Writable<Sightings>, sighting: Sighting) -> Standing {
+  claim if succeeds {
+    decide_again(_, _, sighting) returned result or last Tx.find<Standing> returned some(result)
+  }
+
+  // An admission is only repeated if what's in force now still bears it out.
+  claim if succeeds and result.status == :admitted {
+    decide_again(_, _, sighting) returned result
+      or (last read_grounds(_, asked) returned grounds
+        and asked == [sighting]
+        and still_admits(grounds, sighting, result))
+  }
+
+  // Nothing else is decided again.
+  claim before decide_again(_, _, _) {
+    last Tx.find<Standing> returned some(standing)
+      and standing.status == :admitted
+      and last read_grounds(_, asked) returned grounds
+      and asked == [sighting]
+      and not still_admits(grounds, sighting, standing)
+  }
+
   standing = row.required(tx.find<Standing>(standings(sightings.read_only()), sighting.id))
   if standing.status != :admitted { return standing }
   if read_grounds(edit tx, [sighting]).upholds(sighting, standing.rule_id) { return standing }
   decide_again(edit tx, sightings, sighting)
+}
+
+spec fn still_admits(grounds: Grounds, sighting: Sighting, told: Standing) -> Bool {
+  grounds.decide(sighting).outcome.status == :admitted and match told.rule_id {
+    some(id) => any rule in grounds.rules { rule.id == id }
+    none => true
+  }
 }
 
 // Says whether the sighting would still be admitted, and any rule that admitted it is in force.
