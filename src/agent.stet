@@ -7,7 +7,7 @@ import server/http { SignedIn }
 import server/rate
 import server/row
 import server/verbs { Verbs }
-import ./access { Agent, Paging, Sightings }
+import ./access { Agent, Paging }
 import ./admission { Device, Name }
 import ./decisions { Sighting, Standing }
 
@@ -40,10 +40,12 @@ data OverAllowance {}
 // Each report but a retry is decided afresh, which is how an admission ends once its rule has gone.
 fn report(caller: SignedIn<Text>, sent: Report) -> Standing {
   claim if succeeds {
-    last find_retried(_, _, sent) returned found and match found {
-      some(sighting) =>
-        sent.report_id is not none and decisions.tell_again(_, _, sighting) returned result
-      none => decisions.decide_again returned result
+    last save_sighting(_, _, sent) returned sighting and match sent.report_id {
+      none => decisions.decide_again(_, _, sighting) returned result
+      some(id) => (save_id(_, _, sighting, id) returned true
+          and decisions.decide_again(_, _, sighting) returned result)
+        or (save_id(_, _, sighting, id) returned false
+          and decisions.tell_again(_, _, sighting) returned result)
     }
   }
 
@@ -58,48 +60,43 @@ fn report(caller: SignedIn<Text>, sent: Report) -> Standing {
       fail OverAllowance {}
     }
 
-    if find_retried(edit tx, agent, sent) is some(sighting) {
-      return decisions.tell_again(edit tx, agent.sightings(), sighting)
+    sighting = save_sighting(edit tx, agent, sent)
+    if sent.report_id is some(id) and not save_id(edit tx, agent, sighting, id) {
+      decisions.tell_again(edit tx, agent.sightings(), sighting)
+    } else {
+      decisions.decide_again(edit tx, agent.sightings(), sighting)
     }
-
-    device = sent.device
-    sighting = row.required(tx.execute_one<Sighting>("""
-      insert into {agent.sightings()} (workstation_id, port, class, vendor, model, serial)
-      values ({agent.workstation_id}, {sent.port},
-        {device.class}, {device.vendor}, {device.model}, {device.serial})
-      on conflict (workstation_id, port, class, vendor, model, serial)
-      do update set reported_at = clock_timestamp()
-      returning *
-      """))
-    if sent.report_id is some(id) {
-      tx.execute(
-        "insert into {agent.reports().under_parent(sighting.id)} (report_id) values ({id})"
-      )
-    }
-
-    decisions.decide_again(edit tx, agent.sightings(), sighting)
   }) catch OverAllowance(_) {
     fail rate.over_limit_error(reports, key)
   }
 }
 
-// The sighting that the report is about, if there is one yet.
-fn Report.sighting(self, agent: Agent) -> sql.Rows<Sightings> {
-  Device { class, vendor, model, serial } = @device
-  agent.sightings().read_only().where("""
-    port = {@port} and class = {class}
-      and vendor = {vendor} and model = {model} and serial = {serial}
-    """)
+// Adds or locks the report's sighting. A report with an id may be a retry, so it isn't dated yet.
+// Retries come this way too, since a plain `select` can read every sighting of the model.
+fn save_sighting(edit tx: Tx, agent: Agent, sent: Report) -> Sighting {
+  device = sent.device
+  row.required(tx.execute_one<Sighting>("""
+    insert into {agent.sightings()} (workstation_id, port, class, vendor, model, serial)
+    values ({agent.workstation_id}, {sent.port},
+      {device.class}, {device.vendor}, {device.model}, {device.serial})
+    on conflict (workstation_id, port, class, vendor, model, serial)
+    do update set reported_at =
+      case when {sent.report_id is none} then clock_timestamp() else sighting.reported_at end
+    returning *
+    """))
 }
 
-// If the report is a retry, this finds its sighting, and locks it as saving a report would.
-fn find_retried(edit tx: Tx, agent: Agent, sent: Report) -> Sighting? {
-  report_id = try sent.report_id
-  id = try tx.one<Int>("""
-    select sighting_id from {agent.reports()}
-    where sighting_id = (select id from {sent.sighting(agent)}) and report_id = {report_id}
+// Saves the id and dates the report. For a retry it does neither, and returns false.
+fn save_id(edit tx: Tx, agent: Agent, sighting: Sighting, id: Name) -> Bool {
+  _ = tx.execute_one<Int>("""
+    insert into {agent.reports().under_parent(sighting.id)} (report_id) values ({id})
+    on conflict (sighting_id, report_id) do nothing returning sighting_id
     """)
-  row.required(tx.find_for_update<Sighting>(agent.sightings(), id))
+    else return false
+  tx.must_change(
+    "update {agent.sightings()} set reported_at = clock_timestamp() where id = {sighting.id}"
+  )
+  true
 }
 
 // This only reads, so that a flood of refused reports locks no row and uses up no ids.
@@ -111,7 +108,13 @@ fn ends_admission(edit tx: Tx, agent: Agent, sent: Report) -> Bool {
     }
   }
 
-  sighting = tx.one<Sighting>("select * from {sent.sighting(agent)}") else return false
+  device = sent.device
+  sighting = tx.one<Sighting>("""
+    select * from {agent.sightings()}
+    where port = {sent.port} and class = {device.class}
+      and vendor = {device.vendor} and model = {device.model} and serial = {device.serial}
+    """)
+    else return false
   decisions.would_revoke(edit tx, sighting)
 }
 

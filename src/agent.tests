@@ -330,10 +330,11 @@ test "a retry gets the first reply and saves nothing, and any other report adds 
 
     expect saved_rows() == before and bench.decision_count("S1") == 1
 
+    var last_reported_at = first.text_at("reported_at")
     for i, report_id in [some("r2"), none, none] {
-      reply = plug_in(bench.agent, "back", report_id: report_id)
-      expect reply.text_at("reported_at") != first.text_at("reported_at")
-      expect bench.decision_count("S1") == i + 2
+      reported_at = plug_in(bench.agent, "back", report_id: report_id).text_at("reported_at")
+      expect reported_at != last_reported_at and bench.decision_count("S1") == i + 2
+      last_reported_at = reported_at
     }
   })
 }

@@ -84,3 +84,17 @@ def sql(statements):
     """Goes around the server to the script's database, and returns what psql prints."""
     command = ["psql", os.environ["DATABASE_URL"], "-XqAt", "-v", "ON_ERROR_STOP=1", "-c", statements]
     return subprocess.run(command, check=True, stdout=subprocess.PIPE, text=True).stdout.strip()
+
+
+def rows_read(table="decision"):
+    """A connection's counts are only complete once it has closed, so this waits for the server's."""
+    others = """
+        select count(*) from pg_stat_activity
+        where datname = current_database() and backend_type = 'client backend' and pid <> pg_backend_pid()
+        """
+    while sql(others) != "0":
+        time.sleep(0.02)
+    return int(sql(f"""
+        select seq_tup_read + (select sum(idx_tup_read) from pg_stat_user_indexes where relname = '{table}')
+        from pg_stat_user_tables where relname = '{table}'
+        """))

@@ -4,10 +4,9 @@
 It counts the rows that Postgres reads, which doesn't depend on the machine's speed.
 """
 import itertools
-import time
 from urllib.parse import urlencode
 
-from lab import add_agent, call, log_in_admin, running, sql
+from lab import add_agent, call, log_in_admin, rows_read, running, sql
 
 WORKSTATIONS = 20
 DEVICES_EACH = 5
@@ -70,20 +69,6 @@ def make_history(admin):
             report(agent, "storage", f"S{n}-{device}")
     repeat_reports("storage", REPEATS)
     return agent
-
-
-def rows_read(table="decision"):
-    """A connection's counts are only complete once it has closed, so this waits for the server's."""
-    others = """
-        select count(*) from pg_stat_activity
-        where datname = current_database() and backend_type = 'client backend' and pid <> pg_backend_pid()
-        """
-    while sql(others) != "0":
-        time.sleep(0.02)
-    return int(sql(f"""
-        select seq_tup_read + (select sum(idx_tup_read) from pg_stat_user_indexes where relname = '{table}')
-        from pg_stat_user_tables where relname = '{table}'
-        """))
 
 
 def read_two_pages(token, path):
