@@ -60,7 +60,7 @@ People send their session's token, and agents their key, as a bearer token. The 
 |-|-|-|
 | Anyone | `POST /login` | `name`, `password`. Returns a `token` |
 | | `GET /healthz` | Says whether it's up |
-| Agent | `POST /agent/reports` | `port`, `device`, whose `serial` is `""` if it has none. Returns the sighting, with its new decision |
+| Agent | `POST /agent/reports` | `port`, `device`, whose `serial` is `""` if it has none, and optionally `report_id`. Returns the sighting, with its latest decision |
 | | `GET /agent/sightings`, `/agent/sightings/:id` | Polls for its workstation's decisions |
 | | `GET /agent` | Says which workstation the key is for |
 | Auditor | `GET /queue` | Waiting sightings, in the order first seen, with each port's `trust` now. Filter: `workstation_id` |
@@ -85,6 +85,26 @@ People send their session's token, and agents their key, as a bearer token. The 
 Lists other than accounts and keys come as `items`, up to 100 at a time. Pass a page's `next` as
 `?after=` for the rest. NOTES.md has the finer rules.
 
+## Sending a report again
+If you're writing an agent, give each report a `report_id`, so that it counts once however often
+it's sent:
+
+    {"port": "front", "device": {…}, "report_id": "0b9f6c1e-7d52-4a38-9c41-5e2f8a6d3b70"}
+
+- **Make up a new one each time that something is plugged in.** It's 1 to 64 of `a-z`, `0-9`, `_`,
+  `-`, `.` and `:`, and a random UUID in lower case is best. The server remembers ids for good, so
+  avoid a counter that starts again when the agent does. To send none, leave the field out, since
+  null gets 400.
+- **Send the same id, port and device with every try,** until one gets 200. Try again after a
+  timeout, a lost connection or a 5xx, to any copy of the server and with any of the workstation's
+  keys. Each try uses the workstation's allowance, so after a 429, wait as long as `Retry-After` says.
+- **Act on the reply that you get.** A retry normally gets the first reply, and adds no decision. But
+  if the device has been decided again on that port, as by an approval or a block, it gets the latest
+  decision. And if the device's admission has lost its rule, or its port's new level doesn't allow
+  it, the retry is decided afresh.
+- **To have a device decided again, use a new id.** A retry doesn't admit a waiting device whose
+  class has since been allowed. To wait for an operator, poll.
+
 ## What's proved, and what isn't
 **Proved** of the decision function, for any rules, rulings and blocks that it's given:
 - A device that a block covers is denied, on any port and as any class. The decision names the oldest
@@ -104,7 +124,11 @@ Lists other than accounts and keys come as `items`, up to 100 at a time. Pass a 
 
 **Proved** of the server:
 - No report succeeds without being decided afresh, by the trust level, rules, rulings and blocks that
-  were read for it.
+  were read for it, unless it has a `report_id` and is taken for a retry. Telling a retry from a new
+  report is only tested.
+- A retry is told the standing decision that's found for it, unless that's an admission and either
+  the decision function now says otherwise, or its rule isn't among those read as in force. Then, and
+  only then, it's decided afresh.
 - A report isn't refused for its rate if the sighting that's found for it stands at `admitted`, and
   the decision function now says otherwise. Finding that sighting is only tested.
 - Every decision that it saves is the decision function's answer, whether for a report, a ruling, a
@@ -128,6 +152,7 @@ trust Stet's server library.
 - No decision is changed or deleted. A rule that one names can only be removed, and such a ruling
   only withdrawn. A sighting keeps its device and port.
 - No block is deleted, or changed except to be lifted once.
+- A `report_id` is saved only once for each sighting.
 
 It doesn't check that a device which is left waiting has no rule, that lifting a block decides its
 devices again, or that a new record has the right people and times. Nor does it stop another program
@@ -136,6 +161,9 @@ from renaming a person or a workstation, which changes what auditors are shown f
 **Only tested:**
 - That a device is stored and shown as it was reported, and told apart from one that differs in any
   field, even in its serial's case or spacing.
+- That copies of a report add one decision, even if they come at once, to two servers or after a
+  restart, and that a retry leaves `reported_at` alone.
+- That a report isn't taken for a retry of another workstation's, or of one about another port or device.
 - Finding the trust level, rules, rulings and blocks for a decision.
 - Which sightings a block or its lifting decides again, and the count of `revoked`.
 - That each of those answers within 10 seconds for 5,000 sightings, while every report gets 200.
