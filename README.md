@@ -112,8 +112,8 @@ it's sent:
 - A device that's denied on a port isn't admitted there. One that's neither blocked nor denied is
   admitted exactly when its class is allowed at the port's level, or it has a serial and that exact
   device is approved on that exact port.
-- Whichever blocks are made or lifted, a device is admitted only by the rule or approval that would
-  admit it if there were none.
+- Making or lifting a block gives a device no new way in. If it's admitted, that's by the same rule
+  or approval as if there were no blocks.
 - No approval admits a device that has no serial.
 - Rulings on other ports make no difference to whether a device is admitted, and one approval never
   admits two devices, or one device on two ports.
@@ -123,21 +123,22 @@ it's sent:
   it names the approval.
 
 **Proved** of the server:
-- No report succeeds without being decided afresh, by the trust level, rules, rulings and blocks that
-  were read for it, unless it has a `report_id` and is taken for a retry. Telling a retry from a new
-  report is only tested.
-- A retry is told the standing decision that's found for it, unless that's an admission and either
-  the decision function now says otherwise, or its rule isn't among those read as in force. Then, and
-  only then, it's decided afresh.
-- A report isn't refused for its rate if the sighting that's found for it stands at `admitted`, and
-  the decision function now says otherwise. Finding that sighting is only tested.
-- Every decision that it saves is the decision function's answer, whether for a report, a ruling, a
+- A report that succeeds, and isn't a retry, is decided afresh. One with no `report_id` is never
+  taken for a retry.
+- A retry that succeeds is told its sighting's standing decision, with one exception. It's decided
+  afresh if it stands admitted, and either nothing admits it now or the rule that it names has gone.
+- A report that would end its device's admission isn't refused for being past the allowance.
+- Every decision that's saved is the decision function's answer, whether for a report, a ruling, a
   block or its lifting.
-- Every route but `POST /login` and `GET /healthz` needs a session or a key. Telling a good one from
-  a bad one is only tested.
+- Every route but `POST /login` and `GET /healthz` needs a session or a key.
 
-The proofs stop at the SQL. They don't say that a statement finds or stores the right rows, and they
-trust Stet's server library.
+These proofs trust Stet's server library, and take the database's answers as given. So these parts
+are only tested:
+- Finding the right sighting, standing decision, trust level, rules, rulings and blocks, and storing
+  the right rows.
+- Telling a retry from a new report, and a good session or key from a bad one.
+- That a valid report or retry succeeds at all.
+- That after a new decision, the reply shows that one and not an earlier one.
 
 **Checked by the database at each commit,** whatever program writes to it:
 - A new decision has its port's trust level, and an admission names one rule or approval that's in
@@ -158,13 +159,12 @@ It doesn't check that a device which is left waiting has no rule, that lifting a
 devices again, or that a new record has the right people and times. Nor does it stop another program
 from renaming a person or a workstation, which changes what auditors are shown for old decisions too.
 
-**Only tested:**
+**Also only tested:**
 - That a device is stored and shown as it was reported, and told apart from one that differs in any
   field, even in its serial's case or spacing.
 - That copies of a report add one decision, even if they come at once, to two servers or after a
   restart, and that a retry leaves `reported_at` alone.
 - That a report isn't taken for a retry of another workstation's, or of one about another port or device.
-- Finding the trust level, rules, rulings and blocks for a decision.
 - Which sightings a block or its lifting decides again, and the count of `revoked`.
 - That each of those answers within 10 seconds for 5,000 sightings, while every report gets 200.
 - That a ruling, rule, rating or block is saved as it was asked for, in its maker's name.
