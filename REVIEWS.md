@@ -38,3 +38,42 @@ Each of these was seen, and README.md or NOTES.md allows it. The ones that could
 7. **A search can show more than was asked for, with no warning.** `/sightings?vendor=7&model=9&serial=`
    lists the whole model, though a block with `"serial": ""` hits only the units that have none.
    Unknown filters are ignored too, so `/decisions?vendor=8` lists every vendor's.
+
+## 2027-01-07, at 2eaecc1
+**No bug found.** This looked where the review above didn't, and that one's list still stands.
+
+### What was tried
+All of it ran against the built server on Postgres 15. The large labs and histories were loaded by SQL.
+- Disabling or demoting an admin, or revoking a key, while their requests were half sent, waiting for
+  a block, or queued 1,500 deep. Each was refused, or saved before access ended.
+- Odd passwords, key labels and account ids, a change of password, and paging through 560 oddly named
+  ports and classes. README.md's two examples work as written.
+- 300 agents retrying at two servers, while rules, ratings, rulings and blocks changed, and then while
+  database connections were cut or one server was frozen. Each of the 18,456 reports kept its id and
+  its decision. The slowest took 17 s. Polls didn't wait while 2,000 reports waited for a block.
+- Upgrading from three older builds while they took reports, and restoring a dump. History was kept.
+  A copy from before blocks answers a blocked device's report with 500, and never admits it.
+- Blocking and lifting 5,000 drives took about a second, with 32,000 rated ports, 5,000 single blocks,
+  three rulings on each drive or three million decisions. Each of 273 searches of 500,000 sightings
+  took under 0.2 s.
+
+### For the owner to decide
+Each of these was seen. NOTES.md allows the first six, and doesn't mention the last two. The ones that
+could hurt most are first.
+1. **A denial is easy to get around.** Allow `keyboard`, and deny a drive on `front`. The same vendor,
+   model and serial is admitted there as a `keyboard`. Once `storage` is allowed, the drive is admitted
+   on `back` too. Only a block covers every class and port.
+2. **Lowering a port's trust ends no admission.** Admit a camera by a rule for `trusted`, and rate its
+   port `untrusted`: polls say `admitted` until it's reported again.
+3. **A disabled operator's approvals go on admitting, and no search finds them.** After a stolen
+   account is shut, someone has to open each admission that names a ruling to see who made it.
+4. **Raising a port's trust can shut out its keyboard.** Allow `keyboard` on `untrusted` alone, and rate
+   the port `trusted`: the next report is `waiting`. With no serial, approving it gets 409 `no_serial`.
+5. **Two accounts can look the same to an auditor.** With `olga` taken, an admin could add `оlga`, whose
+   first letter is Cyrillic. A ruling shows only its maker's name, so that one's look like Olga's.
+6. **One workstation can bury the queue.** After one reported 600 invented serials, another's drive was
+   on the seventh page. They stay until each is ruled on, or their model is blocked.
+7. **A revoked key leaves no record in the database.** It's gone from its workstation's list, with who
+   made it and when it was last used. Decisions don't say which key sent a report, either.
+8. **A session can end before its 12 hours.** Twenty later logins to the same account ended one that
+   was in use. A script that logs in for each call would sign its owner out.
