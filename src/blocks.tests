@@ -1,6 +1,6 @@
 import json
 import tasks
-import server/scenarios { Reply, TestClient }
+import server/scenarios { Reply, TestClient, set_peer }
 import ./lab {
   add_person, block_json, device_json, expect_conflict, ids_in, lift_block, naming, new_agent,
   new_workstation, plug_in, saved_rows, send_report, signed_in, use_up_allowance, with_server,
@@ -290,6 +290,23 @@ test "a block and its lifting reach a workstation that has no allowance left" {
     expect told.text_at("status") == "admitted"
       and told.int_at("rule_id") == admitted.int_at("rule_id")
     expect plug_in(team.a, "front").status() == 429
+  })
+}
+
+// ## Blocks that take long
+// A statement takes none of a test's time, so a slow database stands in for a huge model.
+
+test "a block that takes the database over a minute is saved" {
+  with_team(team => {
+    team.allow("storage")
+    seen = plug_in(team.a, "front")
+    set_peer("sql", :slow(8s))
+    began = Clock.now()
+    reply = team.ann.with_timeout(3m).post("/blocks", block_json(none))
+    expect reply.status() == 201 and Clock.now() - began > 1m
+
+    set_peer("sql", :ok)
+    expect_blocked(poll(team.a, seen), reply.int_at("id"))
   })
 }
 
