@@ -1,6 +1,8 @@
 #!/usr/bin/env python3
 """Blocks 120,000 drives and lifts the block, while agents go on polling and reporting.
 
+It does that for plain drives, and for each kind that costs more time or memory.
+
 It's too slow for the gate. After `stet build`, run it on an empty database, from the project's top:
 
     DATA=$(mktemp -d) PORT=8090 PROGRAM=tmp/main kit/bin/with-database slow/huge_block.py
@@ -27,22 +29,30 @@ MOST_POLL_SECONDS = 2
 # Their waiting reports outnumber both copies' connections to the database.
 BUSY_AGENTS = 40
 
+WIDE_LETTER = "\U00020000"
 
-def add_drives(model):
-    """Saves what every workstation's reports of its drives would, far more quickly."""
+
+def add_drives(model, port="'back'", serial="'S' || n", is_approved=False):
+    """Saves what every workstation's reports of its drives would, far more quickly.
+
+    The port and the serial are SQL, in which `n` counts a workstation's drives.
+    """
+    tables = ["sighting", "ruling", "decision"]
     sql(f"""
-        alter table decision disable trigger user;
-        alter table sighting disable trigger user;
+        {"".join(f"alter table {table} disable trigger user;" for table in tables)}
         insert into sighting (workstation_id, port, class, vendor, model, serial)
-          select id, 'back', 'storage', 7, {model}, id || '-' || n
+          select id, {port}, 'storage', 7, {model}, {serial}
           from workstation, generate_series(1, {DRIVES_EACH}) n;
-        insert into decision (sighting_id, status, rule_id, trust)
-          select sighting.id, 'admitted', rule.id, trust from sighting join rule using (class)
+        insert into ruling (sighting_id, verdict, made_by)
+          select sighting.id, 'approved', added_by from sighting, rule where model = {model} and {is_approved};
+        insert into decision (sighting_id, status, rule_id, ruling_id, trust)
+          select sighting.id, 'admitted', rule.id, ruling.id, 'untrusted' from sighting
+          left join ruling on ruling.sighting_id = sighting.id
+          left join rule on ruling.id is null
           where model = {model};
         update sighting set decision_id = decision.id, status = decision.status
           from decision where sighting_id = sighting.id and model = {model};
-        alter table decision enable trigger user;
-        alter table sighting enable trigger user
+        {"".join(f"alter table {table} enable trigger user;" for table in tables)}
         """)
 
 
@@ -85,12 +95,12 @@ def post_in_time(token, path, body, status):
     return reply
 
 
-def check_block_and_lift(admin, agents, model):
+def check_block_and_lift(admin, agents, model, **unit):
     def drives_that_are(status):
         return call(1, admin, "GET", f"/sightings?vendor=7&model={model}&status={status}")["items"]
 
     with busy(agents):
-        block = post_in_time(admin, "/blocks", {"vendor": 7, "model": model, "reason": "malware"}, 201)
+        block = post_in_time(admin, "/blocks", {"vendor": 7, "model": model, "reason": "malware"} | unit, 201)
         assert block["revoked"] == DRIVES
         assert drives_that_are("admitted") == []
         assert int(sql(f"select count(*) from decision where block_id = {block['id']}")) == DRIVES
@@ -108,3 +118,15 @@ with running(copies=2):
 
     add_drives(model=9)
     check_block_and_lift(token, keys, model=9)
+
+    print("With the longest ports and serials:")
+    add_drives(model=10, port="repeat('p', 64)", serial=f"lpad(n::text, 255, '{WIDE_LETTER}')")
+    check_block_and_lift(token, keys, model=10)
+
+    print("With one serial, on that many ports:")
+    add_drives(model=11, port="'p' || n", serial="'clone'")
+    check_block_and_lift(token, keys, model=11, serial="clone")
+
+    print("With an approval for each:")
+    add_drives(model=12, is_approved=True)
+    check_block_and_lift(token, keys, model=12)

@@ -1,6 +1,9 @@
 import json
+import sql
 import tasks
-import server/scenarios { Reply, TestClient, set_peer }
+import server/db
+import server/scenarios { Reply, TestClient, kill, set_peer, start, wait }
+import server/test_db
 import ./lab {
   add_person, block_json, device_json, expect_conflict, ids_in, lift_block, naming, new_agent,
   new_workstation, plug_in, saved_rows, send_report, signed_in, use_up_allowance, with_server,
@@ -296,17 +299,138 @@ test "a block and its lifting reach a workstation that has no allowance left" {
 // ## Blocks that take long
 // A statement takes none of a test's time, so a slow database stands in for a huge model.
 
+// Each round trip to the database takes `delay`, once the caller has been signed in.
+fn post_slowly(client: TestClient, path: Str, body: Str, delay: Duration) -> Reply {
+  (_, reply) = tasks.all(
+    () => {
+      wait(500ms)
+      set_peer("sql", :slow(delay))
+    },
+    () => client.with_timeout(1h).with_slow_body(1s).post(path, body),
+  )
+  set_peer("sql", :ok)
+  reply
+}
+
 test "a block that takes the database over a minute is saved" {
   with_team(team => {
     team.allow("storage")
     seen = plug_in(team.a, "front")
-    set_peer("sql", :slow(8s))
     began = Clock.now()
-    reply = team.ann.with_timeout(3m).post("/blocks", block_json(none))
+    reply = post_slowly(team.ann, "/blocks", block_json(none), 8s)
     expect reply.status() == 201 and Clock.now() - began > 1m
-
-    set_peer("sql", :ok)
     expect_blocked(poll(team.a, seen), reply.int_at("id"))
+  })
+}
+
+// Saves what this many reports would, far more quickly. Every third device is a camera, which
+// waits, and the rest are admitted drives. Every fifth has model 8, and every seventh serial S2.
+fn Team.add_sightings(self, count: Int) {
+  @allow("storage")
+  with db.Pool = db.new_pool(), db.Db = test_db.of_scene() {
+    db.transaction(tx => {
+      tx.execute("""
+        insert into sighting (workstation_id, port, class, vendor, model, serial)
+        select 1, 'p' || n, case n % 3 when 0 then 'camera' else 'storage' end, 7,
+          case n % 5 when 0 then 8 else 9 end, case n % 7 when 0 then 'S2' else 'S1' end
+        from generate_series(1, {count}) n
+        """)
+      tx.execute("""
+        insert into decision (sighting_id, status, rule_id, trust)
+        select sighting.id, case when rule.id is null then 'waiting' else 'admitted' end::status,
+          rule.id, 'untrusted'
+        from sighting left join rule on rule.class = sighting.class
+        """)
+      tx.execute("""
+        update sighting set (decision_id, status) =
+          (select id, status from decision where sighting_id = sighting.id)
+        """)
+    })
+  }
+}
+
+data Tally is sql.Row { status: Text, decisions: Int }
+
+// Has each sighting's, in the order first seen.
+fn tallies() -> List<Tally> {
+  with db.Pool = db.new_pool(), db.Db = test_db.of_scene() {
+    db.all<Tally>("""
+      select status, (select count(*) from decision where sighting_id = sighting.id) as decisions
+      from sighting order by id
+      """)
+  }
+}
+
+// What `add_sightings` should come to after a block on model 9, and perhaps its lifting.
+fn expected_tallies(count: Int, is_whole_model: Bool, is_lifted: Bool) -> List<Tally> {
+  List.filled_by(count, i => {
+    n = i + 1
+    usual: Text = if n % 3 == 0 { "waiting" } else { "admitted" }
+    is_covered = n % 5 != 0 and (is_whole_model or n % 7 != 0)
+    if not is_covered { return Tally { status: usual, decisions: 1 } }
+    if is_lifted {
+      Tally { status: usual, decisions: 3 }
+    } else {
+      Tally { status: "denied", decisions: 2 }
+    }
+  })
+}
+
+type SightingCount = Int where 0 <= it <= 1000
+type RoundTripSeconds = Int where 0 <= it <= 8
+
+test "a block and its lifting reach all that they should, however many and however slowly" (
+  count: SightingCount,
+  seconds: RoundTripSeconds,
+  is_whole_model: Bool,
+) {
+  set_time_limit(5m)
+  delay = Duration.from_seconds(seconds)
+  with_team(team => {
+    team.add_sightings(count)
+    were_admitted = tallies().count(one => one.status == "admitted")
+
+    body = block_json(if is_whole_model { none } else { "S1" })
+    block = post_slowly(team.ann, "/blocks", body, delay)
+    blocked = tallies()
+    expect block.status() == 201
+    expect blocked == expected_tallies(count, is_whole_model, is_lifted: false)
+    expect block.int_at("revoked") == were_admitted - blocked.count(one => one.status == "admitted")
+
+    expect post_slowly(team.root, "/blocks/1/lift", `{"reason":"patched"}`, delay).status() == 200
+    expect tallies() == expected_tallies(count, is_whole_model, is_lifted: true)
+  })
+}
+
+test "a long block or lift is saved whole or not at all, whenever the server is killed" {
+  set_time_limit(5m)
+  (count, is_lift) = (700, each(true, false))
+  path = if is_lift { "/blocks/1/lift" } else { "/blocks" }
+  body: Text = if is_lift { `{"reason":"patched"}` } else { block_json(none) }
+  with_team(team => {
+    team.add_sightings(count)
+    if is_lift { _ = team.ann.post("/blocks", block_json(none)) }
+    before = saved_rows()
+
+    // Each try gets one more round trip to the database, until one leaves anything behind.
+    var lifetime = 1500ms
+    while saved_rows() == before {
+      expect lifetime < 3m
+      _ = tasks.all(
+        () => post_slowly(team.root, path, body, 1s),
+        () => {
+          wait(lifetime)
+          kill()
+        },
+      )
+
+      wait(2s)  // A commit may still be on its way.
+      start([])
+      lifetime += 1s
+    }
+
+    expect tallies() == expected_tallies(count, is_whole_model: true, is_lifted: is_lift)
+    expect ids_in(team.audrey.get("/blocks")).is_empty() == is_lift
   })
 }
 
