@@ -9,13 +9,17 @@ import server/row
 import server/verbs { Verbs }
 import ./access { Admin, Auditor, Operator, Paging }
 import ./admission { Block, Serial }
-import ./decisions { Sighting }
+import ./decisions
 
 pub fn add_routes(edit router: http.Router<Text>) {
   router.read("GET /blocks", list_blocks)
   router.read("GET /blocks/:id", show_block)
-  router.write("POST /blocks", add_block)
-  router.write("POST /blocks/:id/lift", lift)
+
+  // Their time grows with the model's sightings, so they get all that a transaction can have.
+  router.with(http.Options { time_limit: 30m }, group => {
+    group.write("POST /blocks", add_block)
+    group.write("POST /blocks/:id/lift", lift)
+  })
 }
 
 // A block as people are shown it. Agents are only told its id.
@@ -71,10 +75,10 @@ fn add_block(operator: Operator, new: NewBlock) -> Created<Added> {
       else fail error.conflict(code: "already_blocked")
 
     hit = covered_sightings(edit tx, block, blocked_by: none)
-    decisions.decide_all_again(edit tx, operator.sightings(), hit)
+    decisions.decide_all_again(edit tx, operator.sightings(), hit.ids)
     Created(Added {
       block: Flat(row.required(tx.find<BlockRecord>(records(), block.id))),
-      revoked: hit.count(sighting => sighting.status == :admitted),
+      revoked: hit.admitted,
     })
   })
 }
@@ -93,7 +97,7 @@ fn lift(admin: Admin, id: Int, lifting: Lifting) -> BlockRecord {
       else fail error.conflict(code: "already_lifted")
 
     freed = covered_sightings(edit tx, block, blocked_by: id)
-    decisions.decide_all_again(edit tx, admin.sightings(), freed)
+    decisions.decide_all_again(edit tx, admin.sightings(), freed.ids)
     row.required(tx.find<BlockRecord>(records(), id))
   })
 }
@@ -109,14 +113,18 @@ fn pause_decisions(edit tx: Tx) {
   tx.execute("lock table sighting, rule, port in exclusive mode")
 }
 
+// This has only their ids, since a huge model's sightings wouldn't fit in a request's memory.
+data Covered is Row { ids: List<Int>, admitted: Int }
+
 // Finds the sightings that the block covers, and whose standing decision names `blocked_by`.
-fn covered_sightings(edit tx: Tx, block: Block, blocked_by: Int?) -> List<Sighting> {
+fn covered_sightings(edit tx: Tx, block: Block, blocked_by: Int?) -> Covered {
   var covered = access.sightings().where("vendor = {block.vendor} and model = {block.model}")
   if block.serial is some(serial) { covered = covered.where("serial = {serial}") }
-  tx.all<Sighting>("""
-    select * from {covered}
+  row.required(tx.one<Covered>("""
+    select coalesce(array_agg(id order by id), array[]::bigint[]) as ids,
+      count(*) filter (where status = 'admitted') as admitted
+    from {covered}
     where (select decision.block_id from {access.decisions()} where decision.id = sighting.decision_id)
       is not distinct from {blocked_by}
-    order by id
-    """)
+    """))
 }

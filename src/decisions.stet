@@ -193,9 +193,12 @@ fn Grounds.upholds(self, sighting: Sighting, rule_id: Int?) -> Bool {
 // Each sighting is compared with all that's read for its batch, so a batch can't be huge.
 const batch_size = 250
 
-// Like `decide_again`, for each of `chosen`.
-pub fn decide_all_again(edit tx: Tx, sightings: Writable<Sightings>, chosen: [Sighting]) {
-  for batch in chosen.chunks(batch_size) { decide_batch(edit tx, sightings, batch) }
+// Like `decide_again`, for each of those that have these ids.
+pub fn decide_all_again(edit tx: Tx, sightings: Writable<Sightings>, ids: [Int]) {
+  for batch_ids in ids.chunks(batch_size) {
+    batch = tx.all<Sighting>("select * from {sightings} where id in ({batch_ids}) order by id")
+    decide_batch(edit tx, sightings, batch)
+  }
 }
 
 // This takes the same few statements, however many sightings there are.
