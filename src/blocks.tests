@@ -434,6 +434,50 @@ test "a long block or lift is saved whole or not at all, whenever the server is 
   })
 }
 
+data Write { by: TestClient, method: Text, path: Text, body: Text = "" }
+
+// Keeps a block on model 9 half made until `meanwhile` has ended. Each of `others` is sent once the
+// block has begun. Returns their statuses.
+fn Team.during_block(self, others: [Write], meanwhile: fn()) -> List<Int> {
+  var held = test_db.of_scene()
+  held.idle_transaction_timeout = none
+  with db.Pool = db.new_pool(), db.Db = held {
+    (_, block, statuses) = tasks.all(
+      () => db.transaction_no_retry(tx => {
+        tx.execute("lock table block in exclusive mode")
+        wait(5s)
+        meanwhile()
+      }),
+      () => @ann.with_slow_body(1s).post("/blocks", block_json(none)),
+      () => {
+        wait(2s)
+        tasks.map(others, write => write.by.call(write.method, write.path, write.body).status())
+      },
+    )
+    expect block.status() == 201
+    statuses
+  }
+}
+
+test "a poll doesn't wait for a block, however many reports do" {
+  with_team(team => {
+    seen = plug_in(team.a, "front")
+    report = Write {
+      by: team.b,
+      method: "POST",
+      path: "/agent/reports",
+      body: "\{\"port\":\"front\",\"device\":{device_json()}\}",
+    }
+
+    wait(2m)  // The next poll has to record its key's use.
+    statuses = team.during_block(List.filled(20, report), () => {
+      expect poll(team.a.with_timeout(1s), seen).end is :status(200)
+    })
+
+    expect statuses == List.filled(20, 200)
+  })
+}
+
 // ## Races and faults
 
 test "no report or approval that races with a block leaves its device admitted" {
