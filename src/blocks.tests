@@ -434,7 +434,11 @@ test "a long block or lift is saved whole or not at all, whenever the server is 
   })
 }
 
-data Write { by: TestClient, method: Text, path: Text, body: Text = "" }
+data Write { by: TestClient, method: Text, path: Text, body: Text }
+
+fn Write.new(by: TestClient, method: Str, path: Str, body: Str = "") -> Write {
+  Write { by, method, path, body }
+}
 
 // Keeps a block on model 9 half made until `meanwhile` has ended. Each of `others` is sent once the
 // block has begun. Returns their statuses.
@@ -459,22 +463,54 @@ fn Team.during_block(self, others: [Write], meanwhile: fn()) -> List<Int> {
   }
 }
 
-test "a poll doesn't wait for a block, however many reports do" {
+// Every kind of request that a block holds up. If it's sent many times, one gets the first status,
+// and the rest get the second.
+fn Team.held_up_writes(self) -> List<(Write, Int, Int)> {
+  report = "\{\"port\":\"front\",\"device\":{device_json()}\}"
+  [
+    (Write(@b, "POST", "/agent/reports", report), 200, 200),
+    (Write(@root, "POST", "/queue/1/approve"), 409, 409),
+    (Write(@root, "POST", "/queue/1/deny"), 409, 409),
+    (Write(@root, "POST", "/rulings/1/withdraw"), 200, 409),
+    (Write(@root, "PUT", "/allowlists/trusted/hub"), 204, 204),
+    (Write(@root, "DELETE", "/allowlists/trusted/hub"), 404, 404),
+    (Write(@root, "PUT", "/workstations/1/ports/side", `{"trust":"limited"}`), 204, 204),
+    (Write(@root, "POST", "/blocks", block_json("S1")), 201, 409),
+    (Write(@root, "POST", "/blocks/1/lift", `{"reason":"patched"}`), 200, 409),
+  ]
+}
+
+test "polls, searches and logins don't wait for a block, however many writes do" {
+  set_time_limit(5m)
+  (kind, connections) = (each(0..9), each(4, 16))
   with_team(team => {
-    seen = plug_in(team.a, "front")
-    report = Write {
-      by: team.b,
-      method: "POST",
-      path: "/agent/reports",
-      body: "\{\"port\":\"front\",\"device\":{device_json()}\}",
-    }
+    start(["SQL_POOL={connections}"])
+    seen = team.rule_on(plug_in(team.a, "front"), "approve")
+    (write, first, rest) = team.held_up_writes()[kind]
 
     wait(2m)  // The next poll has to record its key's use.
-    statuses = team.during_block(List.filled(20, report), () => {
-      expect poll(team.a.with_timeout(1s), seen).end is :status(200)
+    statuses = team.during_block(List.filled(20, write), () => {
+      began = Clock.now()
+      expect poll(team.a, seen).body == seen.body
+      expect team.decision_count(seen) == 2
+      expect signed_in("audrey").get("/queue").status() == 200
+      expect Clock.now() - began < 1s
     })
 
-    expect statuses == List.filled(20, 200)
+    expect statuses.sorted() == [first] + List.filled(19, rest)
+  })
+}
+
+test "a report that a block holds up for too long gets 503, and can be sent again" {
+  with_team(team => {
+    _ = team.during_block([], () => {
+      statuses = tasks.map_index(20, _ => plug_in(team.a, "front", report_id: "r1").status())
+      expect statuses == List.filled(20, 503)
+    })
+
+    told = plug_in(team.a, "front", report_id: "r1")
+    expect_blocked(told, 1)
+    expect team.decision_count(told) == 1
   })
 }
 
