@@ -10,6 +10,7 @@ import server/verbs { Verbs }
 import ./access { Agent, Paging }
 import ./admission { Device, Name }
 import ./decisions { Sighting, Standing }
+import ./turns
 
 pub fn add_routes(edit router: http.Router<Text>) {
   router.with(http.Options { caller_kinds: ["device"] }, group => {
@@ -55,7 +56,7 @@ fn report(caller: SignedIn<Text>, sent: Report) -> Standing {
   agent = access.agent(caller)
   key = "{agent.workstation_id}"
   is_within_allowance = rate.spend(reports, key, 1)
-  db.transaction(tx => {
+  turns.transaction(tx => {
     if not is_within_allowance and not ends_admission(edit tx, agent, sent) {
       fail OverAllowance {}
     }

@@ -2,16 +2,17 @@
 // that's removed is kept, since decisions name it, and adding its class again makes a new rule.
 import json { Json }
 import sql { Row }
-import server/db { Page, Tx }
+import server/db { Page }
 import server/http
 import server/verbs { Verbs }
 import ./access { Admin, Auditor, Paging }
 import ./admission { Name, Trust }
+import ./turns
 
 pub fn add_routes(edit router: http.Router<Text>) {
   router.read("GET /allowlists/:trust", list_rules)
-  router.change("PUT /allowlists/:trust/:class", add_class)
-  router.change("DELETE /allowlists/:trust/:class", remove_class)
+  router.write("PUT /allowlists/:trust/:class", add_class)
+  router.write("DELETE /allowlists/:trust/:class", remove_class)
 }
 
 // A rule as people are shown it.
@@ -43,16 +44,16 @@ fn list_rules(_: Auditor, trust: Trust, paging: Paging) -> Page<RuleRecord> {
   )
 }
 
-fn add_class(admin: Admin, edit tx: Tx, trust: Trust, class: Name) {
-  tx.execute("""
+fn add_class(admin: Admin, trust: Trust, class: Name) {
+  turns.transaction(tx => tx.execute("""
     insert into {admin.rules()} (trust, class, added_by) values ({trust}, {class}, {admin.caller.id})
     on conflict (trust, class) where removed_at is null do nothing
-    """)
+    """))
 }
 
-fn remove_class(admin: Admin, edit tx: Tx, trust: Trust, class: Name) {
-  tx.must_change("""
+fn remove_class(admin: Admin, trust: Trust, class: Name) {
+  turns.transaction(tx => tx.must_change("""
     update {admin.rules()} set removed_by = {admin.caller.id}, removed_at = clock_timestamp()
     where trust = {trust} and class = {class} and removed_at is null
-    """)
+    """))
 }

@@ -10,6 +10,7 @@ import server/verbs { Verbs }
 import ./access { Admin, Auditor, Operator, Paging }
 import ./admission { Block, Serial }
 import ./decisions
+import ./turns
 
 pub fn add_routes(edit router: http.Router<Text>) {
   router.read("GET /blocks", list_blocks)
@@ -65,7 +66,7 @@ NewBlock is Json { null_is_none = false }
 data Added is Json { block: Flat<BlockRecord>, revoked: Int }
 
 fn add_block(operator: Operator, new: NewBlock) -> Created<Added> {
-  db.read_committed(tx => {
+  turns.run(() => db.read_committed(tx => {
     pause_decisions(edit tx)
     block = tx.execute_one<Block>("""
       insert into {operator.blocks()} (vendor, model, serial, reason, made_by)
@@ -80,13 +81,13 @@ fn add_block(operator: Operator, new: NewBlock) -> Created<Added> {
       block: Flat(row.required(tx.find<BlockRecord>(records(), block.id))),
       revoked: hit.admitted,
     })
-  })
+  }))
 }
 
 data Lifting is Json { reason: Reason }
 
 fn lift(admin: Admin, id: Int, lifting: Lifting) -> BlockRecord {
-  db.read_committed(tx => {
+  turns.run(() => db.read_committed(tx => {
     pause_decisions(edit tx)
     block = error.found(tx.find<Block>(access.blocks(), id))
     _ = tx.execute_one<Int>("""
@@ -99,7 +100,7 @@ fn lift(admin: Admin, id: Int, lifting: Lifting) -> BlockRecord {
     freed = covered_sightings(edit tx, block, blocked_by: id)
     decisions.decide_all_again(edit tx, admin.sightings(), freed.ids)
     row.required(tx.find<BlockRecord>(records(), id))
-  })
+  }))
 }
 
 // Waits for whoever is changing a sighting, a rule or a port, and holds up the rest until the

@@ -501,6 +501,28 @@ test "polls, searches and logins don't wait for a block, however many writes do"
   })
 }
 
+test "an admin who's demoted or disabled while their write waits for its turn changes nothing" {
+  set_time_limit(5m)
+  (kind, is_demoted) = (each(1..9), each(true, false))
+  with_team(team => {
+    start(["SQL_POOL=4"])  // The block then has the only turn.
+    (_, ada) = add_person(team.root, "ada", "admin")
+    account = "/accounts/{ada.get("/accounts").text_at("0.id")}"
+    _ = team.rule_on(plug_in(team.a, "front"), "approve")
+    statuses = team.during_block([team.held_up_writes()[kind].0], () => {
+      removal = if is_demoted {
+        ada.put("{account}/role", `{"role":"auditor"}`)
+      } else {
+        ada.post("{account}/disable", "")
+      }
+
+      expect removal.status() == 204
+    })
+
+    expect statuses == [if is_demoted { 403 } else { 401 }]
+  })
+}
+
 test "a report that a block holds up for too long gets 503, and can be sent again" {
   with_team(team => {
     _ = team.during_block([], () => {

@@ -19,6 +19,7 @@ import ./database
 import ./decisions
 import ./queue
 import ./sightings
+import ./turns
 import ./workstations
 
 // No route saves a decision in any other way, so the claims of decide_batch cover them all.
@@ -29,6 +30,11 @@ claim never uses decisions.save except [decisions.decide_batch]
 claim before decisions.decide_all_again(_, _, _) inside db.read_committed {
   blocks.pause_decisions called
 }
+
+// No route makes a write that a block can hold up, unless it has waited for its turn.
+claim before decisions.decide_batch(_, _, _) inside turns.run { true }
+claim before access.Admin.rules(_) inside turns.run { true }
+claim before access.Admin.ports(_) inside turns.run { true }
 
 fn add_routes(edit router: http.Router<Text>) {
   // Only these two answer a caller who has no session or key.
@@ -59,6 +65,7 @@ fn main() {
 
   // Check the settings first, since a migration can't be undone.
   http_config.validate(host)
+  at_once = turns.AtOnce.from_settings()
   account.reserve_hash_memory()
   session.bearer_only()
 
@@ -74,7 +81,9 @@ fn main() {
   with Db = opened { accounts.add_first_admin() }
 
   cores.each(config.core_count(port), _ => {
-    with Db = opened, session.Sessions = session_sql.in_db() {
+    with Db = opened,
+        session.Sessions = session_sql.in_db(),
+        settings.Given = settings.give(at_once) {
       http.serve(host, port, http_config, access.sign_in, http.json_errors, add_routes)
     }
   })

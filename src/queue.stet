@@ -9,15 +9,16 @@ import server/verbs { Verbs }
 import ./access { Auditor, Operator, Paging }
 import ./admission { Device, Status, Trust, Verdict }
 import ./decisions { Sighting, Standing }
+import ./turns
 
 pub fn add_routes(edit router: http.Router<Text>) {
   router.read("GET /queue", list_queue)
   router.with(http.Options { ignores_unknown_names: true }, group => {
-    group.change("POST /queue/:id/approve", approve)
-    group.change("POST /queue/:id/deny", deny)
+    group.write("POST /queue/:id/approve", approve)
+    group.write("POST /queue/:id/deny", deny)
   })
 
-  router.change("POST /rulings/:id/withdraw", withdraw)
+  router.write("POST /rulings/:id/withdraw", withdraw)
 }
 
 data Filter is http.Query { workstation_id: Int? = none }
@@ -57,12 +58,14 @@ fn read_if_sent(body: Body, seen: Later<Seen>) -> Seen {
   if body.bytes.is_empty() { Seen {} } else { seen.read() }
 }
 
-fn approve(operator: Operator, edit tx: Tx, id: Int, body: Body, seen: Later<Seen>) -> Standing {
-  add_ruling(operator, edit tx, id, :approved, read_if_sent(body, seen))
+fn approve(operator: Operator, id: Int, body: Body, sent: Later<Seen>) -> Standing {
+  seen = read_if_sent(body, sent)
+  turns.transaction(tx => add_ruling(operator, edit tx, id, :approved, seen))
 }
 
-fn deny(operator: Operator, edit tx: Tx, id: Int, body: Body, seen: Later<Seen>) -> Standing {
-  add_ruling(operator, edit tx, id, :denied, read_if_sent(body, seen))
+fn deny(operator: Operator, id: Int, body: Body, sent: Later<Seen>) -> Standing {
+  seen = read_if_sent(body, sent)
+  turns.transaction(tx => add_ruling(operator, edit tx, id, :denied, seen))
 }
 
 // Only a waiting device can be ruled on, so nobody overturns a colleague without knowing it.
@@ -109,8 +112,12 @@ fn is_stale(edit tx: Tx, sighting_id: Int, decision_id: Int) -> Bool {
   named is none or (last_ruled is some(id) and id >= decision_id)
 }
 
+fn withdraw(operator: Operator, id: Int) -> Standing {
+  turns.transaction(tx => withdraw_ruling(operator, edit tx, id))
+}
+
 // The device is decided again at once, as if it had never been ruled on.
-fn withdraw(operator: Operator, edit tx: Tx, id: Int) -> Standing {
+fn withdraw_ruling(operator: Operator, edit tx: Tx, id: Int) -> Standing {
   sighting_id =
     error.found(tx.one<Int>("select sighting_id from {access.rulings()} where id = {id}"))
   sighting = row.required(tx.find_for_update<Sighting>(operator.sightings(), sighting_id))

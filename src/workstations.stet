@@ -7,12 +7,13 @@ import server/http { Created }
 import server/verbs { Verbs }
 import ./access { Admin, Auditor, Paging }
 import ./admission { Name, Trust }
+import ./turns
 
 pub fn add_routes(edit router: http.Router<Text>) {
   router.read("GET /workstations", list_workstations)
   router.change("POST /workstations", add_workstation)
   router.query("GET /workstations/:id/ports", list_ports)
-  router.change("PUT /workstations/:id/ports/:name", set_trust)
+  router.write("PUT /workstations/:id/ports/:name", set_trust)
 }
 
 data Workstation is Json, Row { id: Int, name: Text }
@@ -52,12 +53,14 @@ fn list_ports(_: Auditor, edit tx: Tx, id: Int, paging: Paging) -> Page<PortSett
 
 data TrustChange is Json { trust: Trust }
 
-fn set_trust(admin: Admin, edit tx: Tx, id: Int, name: Name, change: TrustChange) {
-  check_exists(edit tx, id)
-  tx.execute("""
-    insert into {admin.ports()} (workstation_id, name, trust, set_by, set_at)
-    values ({id}, {name}, {change.trust}, {admin.caller.id}, clock_timestamp())
-    on conflict (workstation_id, name)
-    do update set trust = excluded.trust, set_by = excluded.set_by, set_at = excluded.set_at
-    """)
+fn set_trust(admin: Admin, id: Int, name: Name, change: TrustChange) {
+  turns.transaction(tx => {
+    check_exists(edit tx, id)
+    tx.execute("""
+      insert into {admin.ports()} (workstation_id, name, trust, set_by, set_at)
+      values ({id}, {name}, {change.trust}, {admin.caller.id}, clock_timestamp())
+      on conflict (workstation_id, name)
+      do update set trust = excluded.trust, set_by = excluded.set_by, set_at = excluded.set_at
+      """)
+  })
 }
