@@ -207,6 +207,25 @@ test "a ruling's body may leave the decision out, but not garble it" {
   })
 }
 
+test "a misspelled field doesn't undo a withdrawal" {
+  with_lab(bench => {
+    expect plug_in(bench.agent, "back").int_at("decision_id") == 1
+    expect bench.olga.post("/queue/1/approve", naming(1)).status() == 200
+    expect bench.olga.post("/rulings/1/withdraw", "").status() == 200
+
+    for body in [`{"decisionId":1}`, `{"reason":"lent"}`, `{"decision_id":1,"reason":"lent"}`] {
+      for action in ["approve", "deny"] {
+        expect bench.olga.post("/queue/1/{action}", body).status() == 400
+      }
+    }
+
+    expect polled_status(bench.agent, 1) == "waiting"
+    expect bench.olga.get("/decisions").int_at("items.size") == 3
+    expect_conflict(bench.olga.post("/queue/1/approve", naming(1)), "stale")
+    expect bench.olga.post("/queue/1/approve", "\{\}").status() == 200
+  })
+}
+
 test "however retries race with a withdrawal, the withdrawal stands" {
   with_lab(bench => {
     waiting = plug_in(bench.agent, "front")
