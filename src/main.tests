@@ -1,13 +1,14 @@
 // Tests of the whole server: through races and faults, and with every kind of caller.
+import json
 import tasks
 import server/access_test { Customer }
 import server/request_search
-import server/scenarios { anonymous }
+import server/scenarios { TestClient, anonymous }
 import server/test_db
 import server/two_worlds
 import ./lab {
-  add_person, block_json, lift_block, new_agent, new_workstation, plug_in, polled_status, signed_in,
-  with_lab, with_server,
+  Lab, add_person, block_json, lift_block, new_agent, new_workstation, password_of, device_json,
+  plug_in, polled_status, saved_rows, signed_in, with_lab, with_server,
 }
 
 with scenarios
@@ -151,6 +152,51 @@ test "whatever fails, a report that's sent again with its id counts once" {
     expect retried.status() == 200
     if first.end is :status(200) { expect retried.body == first.body }
     expect bench.olga.get("/decisions").int_at("items.size") == 2
+  })
+}
+
+// ## What callers send
+
+test "a body with a field that its route doesn't take gets 400, and changes nothing" (
+  name: Text,
+  value: json.Sample,
+) {
+  set_time_limit(5m)
+  extra = "{json.quote(name)}:{json.encode_deep(value.tree())}"
+  with_lab(bench => {
+    Lab { root, agent, .. } = bench
+    for serial in ["a", "b", "c", "d"] { _ = plug_in(agent, "front", serial: serial) }
+
+    password = "\"password\":{json.quote(password_of("root"))}"
+    calls: List<(TestClient, Str, Str, List<Text>)> = [
+      (root, "POST", "/queue/1/approve", []),
+      (root, "POST", "/queue/2/approve", [`"decision_id":2`]),
+      (root, "POST", "/queue/3/deny", []),
+      (root, "POST", "/queue/4/deny", [`"decision_id":4`]),
+      (root, "POST", "/blocks", [`"vendor":7,"model":9,"serial":"a","reason":"malware"`]),
+      (root, "POST", "/blocks/1/lift", [`"reason":"patched"`]),
+      (root, "POST", "/workstations", [`"name":"other"`]),
+      (root, "PUT", "/workstations/1/ports/front", [`"trust":"limited"`]),
+      (root, "POST", "/workstations/1/keys", [`"label":"agent"`, password]),
+      (root, "POST", "/accounts", [`"name":"pat","role":"operator"`, password]),
+      (
+        agent,
+        "POST",
+        "/agent/reports",
+        [`"port":"back","report_id":"r1"`, "\"device\":{device_json()}"],
+      ),
+    ]
+    for (client, method, path, fields) in calls {
+      good = "\{{fields.join(",")}\}"
+      is_taken = good.contains("{json.quote(name)}:") or name == "decision_id"
+      if not is_taken {
+        before = saved_rows()
+        expect client.call(method, path, "\{{(fields + [extra]).join(",")}\}").status() == 400
+        expect saved_rows() == before
+      }
+
+      expect client.call(method, path, good).status() < 300
+    }
   })
 }
 
