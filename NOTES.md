@@ -33,6 +33,9 @@ rule that must always hold, so the rule is kept. Is that what's wanted?
 14. Copies of one report that arrive together are saved once.
 15. A report is never taken for a retry of one from another workstation, or about another port or
     device.
+16. A block or its lifting takes effect for every sighting that it should, or for none, however many
+    there are.
+17. An approval or a denial never ignores a field of its body.
 
 ## Other rules
 - A port is a name on one workstation. It's untrusted until an admin rates it.
@@ -61,8 +64,8 @@ rule that must always hold, so the rule is kept. Is that what's wanted?
   during a block. Reports, blocks and their lifting alone never make it stale. One that names no
   decision is never stale.
 - A ruling is refused with the first that applies of `not_waiting`, `no_serial` and `stale`.
-- A ruling's body gets 400 if it isn't a JSON object, or if its `decision_id` is null or anything else
-  but a 64-bit integer. Its other fields are ignored, so a misspelled `decision_id` names nothing.
+- An approval or a denial needs no body. One gets 400 if it isn't a JSON object, if it has any field
+  but `decision_id`, or if that's null or anything else but a 64-bit integer.
 - If a device has both an approval and a rule, its admission names the approval.
 - A ruling or a block outlasts its maker's account.
 - A block covers the devices with its vendor, model and exact serial, of any class and on any port.
@@ -74,8 +77,10 @@ rule that must always hold, so the rule is kept. Is that what's wanted?
   Lifting one gives a decision to each sighting whose standing decision names it, by the blocks,
   rulings, rules and trust in force then. No other sighting gets one.
 - Blocking and lifting are each all or nothing, use no workstation's allowance, and leave
-  `reported_at` alone. Each answers within 10 seconds for a model that has 5,000 sightings. Reports,
-  rulings and changes to allowlists or trust wait for it to finish.
+  `reported_at` alone. Each answers within 10 seconds for a model that has 5,000 sightings, and within
+  three minutes for 120,000.
+- Reports, rulings and changes to allowlists or trust wait for a block or a lift to finish, and get 503
+  after 30 seconds. Another block or lift waits too, for up to 30 minutes. Polls don't wait.
 - The reply to a new block has `revoked` beside the block's own fields.
 - Blocks may overlap, but one with the same vendor, model and serial (or none given) as a block in
   force gets 409 `already_blocked`. A second lift gets 409 `already_lifted`.

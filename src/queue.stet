@@ -13,11 +13,8 @@ import ./turns
 
 pub fn add_routes(edit router: http.Router<Text>) {
   router.read("GET /queue", list_queue)
-  router.with(http.Options { ignores_unknown_names: true }, group => {
-    group.write("POST /queue/:id/approve", approve)
-    group.write("POST /queue/:id/deny", deny)
-  })
-
+  router.write("POST /queue/:id/approve", approve)
+  router.write("POST /queue/:id/deny", deny)
   router.write("POST /rulings/:id/withdraw", withdraw)
 }
 

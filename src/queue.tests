@@ -198,12 +198,12 @@ test "a ruling's body may leave the decision out, but not garble it" {
     expect polled_status(bench.agent, id) == "waiting"
 
     // Each of these comes after a withdrawal, apart from the first.
-    for body in ["", "", "\{\}", `{"note":"looks fine"}`] {
+    for body in ["", "", "\{\}"] {
       ruling_id = bench.olga.post(path, body).int_at("ruling_id")
       expect bench.olga.post("/rulings/{ruling_id}/withdraw", "").status() == 200
     }
 
-    expect_conflict(bench.olga.post(path, `{"note":"looks fine","decision_id":1}`), "stale")
+    expect_conflict(bench.olga.post(path, naming(1)), "stale")
   })
 }
 
