@@ -51,3 +51,19 @@ test "a sighting is listed as its agent is told it, with the trust that it was d
     expect bench.olga.get("/sightings").json_at("items.0") == told.body
   })
 }
+
+test "an empty serial finds just the devices that have none" {
+  with_lab(bench => {
+    for serial in ["S1", "S2", ""] { _ = plug_in(bench.agent, "back", serial: serial) }
+
+    expect ids_in(bench.olga.get("/sightings?vendor=7&model=9&serial=")) == [3]
+    expect ids_in(bench.olga.get("/decisions?serial=")) == [3]
+    for query in ["vendor=7&model=9", "status=", "after="] {
+      expect ids_in(bench.olga.get("/sightings?{query}")) == [1, 2, 3]
+    }
+
+    first = bench.olga.get("/sightings?limit=2")
+    expect ids_in(first) == [1, 2]
+    expect ids_in(bench.olga.get("/sightings?after={first.text_at("next")}")) == [3]
+  })
+}
