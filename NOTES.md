@@ -36,6 +36,7 @@ rule that must always hold, so the rule is kept. Is that what's wanted?
 16. A block or its lifting takes effect for every sighting that it should, or for none, however many
     there are.
 17. An approval or a denial never ignores a field of its body.
+18. A list never ignores a filter that has a value.
 
 ## Other rules
 - A port is a name on one workstation. It's untrusted until an admin rates it.
@@ -48,7 +49,9 @@ rule that must always hold, so the rule is kept. Is that what's wanted?
 - An empty serial means that the device has none, and one that's missing or null gets 400. Such
   devices with the same class, vendor and model on one port are one sighting. A rule admits it as
   usual, and it can be denied, but approving it gets 409 `no_serial`.
-- An empty filter filters nothing, so `?serial=` doesn't find the devices that have none.
+- `?serial=` finds the devices that have no serial. Any other empty filter filters nothing.
+- A list gives 400 for a query parameter that it doesn't take, even an empty one, once the caller is
+  known to be allowed. The lists of accounts and keys take none, not even `after` or `limit`.
 - A port or a class that's named `.` or `..` can't go in a path, so it can't be rated or allowed.
 - A ruling or its withdrawal takes effect at once. Adding or removing a class, or rating a port,
   takes effect at each device's next report that's decided.

@@ -9,3 +9,6 @@ limits src/main.stet
   only src/access may use server/tables
   only src/decisions may use src/access.decisions_to_add
   nobody may use db.unchecked
+
+  // So a list can't be paged without its query being checked.
+  only src/lists may use owned.Wanted.page

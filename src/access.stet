@@ -5,7 +5,6 @@ import server/api_keys_sql
 import server/auth
 import server/http { SignedIn }
 import server/members_sql
-import server/owned
 import server/tables
 import server/verbs { NoDatabase }
 import ./database
@@ -73,9 +72,6 @@ pub fn sign_in(request: http.SignInRequest) -> auth.SignIn<Text> {
 // ## Tables
 // A statement can't name a table. Everyone with an account may read all of them, but rows to write
 // only come from a method of the caller who may.
-
-// Reads a list's `after` and `limit` from the query string.
-pub type Paging = owned.Wanted<100>
 
 pub type Writable<T> = sql.Writable<T, sql.Everyone>
 

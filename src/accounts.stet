@@ -9,6 +9,7 @@ import server/members_sql
 import server/verbs { Verbs }
 import ./access { Admin, Auditor, Role }
 import ./database { accounts }
+import ./lists { NoQuery }
 
 pub fn add_routes(edit router: http.Router<Text>) {
   router.with(members.slow, group => {
@@ -53,7 +54,7 @@ fn change_password(caller: SignedIn<Text>, request: Request, change: PasswordCha
 
 data Account is Json { id: Text, name: Text, role: Role, is_disabled: Bool }
 
-fn list_accounts(_: Auditor) -> List<Account> {
+fn list_accounts(_: Auditor, _: NoQuery) -> List<Account> {
   members_sql.list().items.map(member => {
     role = Role.all.first_where(role => role.rank == member.role)
       else panic("an account only ever gets the rank of a role")

@@ -7,9 +7,10 @@ import server/http { SignedIn }
 import server/rate
 import server/row
 import server/verbs { Verbs }
-import ./access { Agent, Paging }
+import ./access { Agent }
 import ./admission { Device, Name }
 import ./decisions { Sighting, Standing }
+import ./lists { NoFilter, Paging }
 import ./turns
 
 pub fn add_routes(edit router: http.Router<Text>) {
@@ -123,7 +124,7 @@ fn own_standings(caller: SignedIn<Text>) -> sql.Rows<Standing> {
   decisions.standings(access.agent(caller).sightings().read_only())
 }
 
-fn poll_all(caller: SignedIn<Text>, paging: Paging) -> Page<Standing> {
+fn poll_all(caller: SignedIn<Text>, paging: Paging<NoFilter>) -> Page<Standing> {
   db.page<Standing>(own_standings(caller), "id", paging.page())
 }
 

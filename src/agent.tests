@@ -292,8 +292,8 @@ test "a rule admits a keyboard that has no serial" {
       expect send_report(bench.agent, "back", bad).status() == 400
     }
 
-    // An empty filter lets all three decisions through.
-    expect bench.olga.get("/decisions?serial=").int_at("items.size") == 3
+    expect bench.olga.get("/decisions").int_at("items.size") == 3
+    expect bench.olga.get("/decisions?serial=").int_at("items.size") == 2
   })
 }
 
@@ -310,8 +310,9 @@ test "an admission that isn't reported again doesn't expire" {
 
 // ## Retries
 
-fn Lab.decision_count(self, serial: Str = "") -> Int {
-  @olga.get("/decisions?serial={serial}").int_at("items.size")
+fn Lab.decision_count(self, serial: Str? = none) -> Int {
+  query = serial.map(given => "serial={given}") else ""
+  @olga.get("/decisions?{query}").int_at("items.size")
 }
 
 test "a retry gets the first reply and saves nothing, and any other report adds a decision" {

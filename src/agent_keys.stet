@@ -10,6 +10,7 @@ import server/members
 import server/verbs { Verbs }
 import ./access { Admin }
 import ./database { accounts }
+import ./lists { NoQuery }
 import ./workstations
 
 pub fn add_routes(edit router: http.Router<Text>) {
@@ -33,7 +34,7 @@ fn add_key(admin: Admin, request: Request, id: Int, new: NewKey) -> Response {
   })
 }
 
-fn list_keys(_: Admin, id: Int) -> List<Key> {
+fn list_keys(_: Admin, id: Int, _: NoQuery) -> List<Key> {
   db.snapshot(tx => workstations.check_exists(edit tx, id))
   api_keys_sql.list_device_keys("{id}")
 }

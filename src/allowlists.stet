@@ -5,8 +5,9 @@ import sql { Row }
 import server/db { Page }
 import server/http
 import server/verbs { Verbs }
-import ./access { Admin, Auditor, Paging }
+import ./access { Admin, Auditor }
 import ./admission { Name, Trust }
+import ./lists { NoFilter, Paging }
 import ./turns
 
 pub fn add_routes(edit router: http.Router<Text>) {
@@ -36,7 +37,7 @@ pub fn records() -> sql.Rows<RuleRecord> {
     """
 }
 
-fn list_rules(_: Auditor, trust: Trust, paging: Paging) -> Page<RuleRecord> {
+fn list_rules(_: Auditor, trust: Trust, paging: Paging<NoFilter>) -> Page<RuleRecord> {
   db.page<RuleRecord>(
     records().where("trust = {trust} and removed_at is null"),
     "id",

@@ -6,10 +6,11 @@ import server/db { Page, PageRequest, Tx }
 import server/http
 import server/row
 import server/verbs { Verbs }
-import ./access { Auditor, Paging }
+import ./access { Auditor }
 import ./admission { Device, Status, Trust, Verdict }
 import ./allowlists { RuleRecord }
 import ./blocks { BlockRecord }
+import ./lists { Paging }
 
 pub fn add_routes(edit router: http.Router<Text>) {
   router.query("GET /decisions", list_decisions)
@@ -46,7 +47,7 @@ fn decision_records() -> sql.Rows<DecisionRecord> {
 }
 
 data Filter is http.Query {
-  serial: Text? = none,
+  serial: Text?? = none,  // `serial=` is read as some(none), and finds the devices that have none.
   workstation_id: Int? = none,
   sighting_id: Int? = none,
   rule_id: Int? = none,
@@ -56,7 +57,12 @@ data Filter is http.Query {
 
 data DecisionId is Row { id: Int }
 
-fn list_decisions(_: Auditor, edit tx: Tx, filter: Filter, paging: Paging) -> Page<DecisionRecord> {
+fn list_decisions(
+  _: Auditor,
+  edit tx: Tx,
+  filter: Filter,
+  paging: Paging<Filter>,
+) -> Page<DecisionRecord> {
   wanted = paging.page()
 
   // A cursor is opaque, so ask which decision it leads to.
@@ -115,7 +121,7 @@ fn Filter.sightings(self) -> sql.Rows<access.Sightings>? {
   if @serial is none and @workstation_id is none and @sighting_id is none { return none }
 
   var rows = access.sightings()
-  if @serial is some(serial) { rows = rows.where("serial = {serial}") }
+  if @serial is some(serial) { rows = rows.where("serial = {serial else ""}") }
   if @workstation_id is some(id) { rows = rows.where("workstation_id = {id}") }
   if @sighting_id is some(id) { rows = rows.where("id = {id}") }
   rows

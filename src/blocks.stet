@@ -7,9 +7,10 @@ import server/db { Page, Tx }
 import server/http { Created }
 import server/row
 import server/verbs { Verbs }
-import ./access { Admin, Auditor, Operator, Paging }
+import ./access { Admin, Auditor, Operator }
 import ./admission { Block, Serial }
 import ./decisions
+import ./lists { NoFilter, Paging }
 import ./turns
 
 pub fn add_routes(edit router: http.Router<Text>) {
@@ -47,7 +48,7 @@ pub fn records() -> sql.Rows<BlockRecord> {
     """
 }
 
-fn list_blocks(_: Auditor, paging: Paging) -> Page<BlockRecord> {
+fn list_blocks(_: Auditor, paging: Paging<NoFilter>) -> Page<BlockRecord> {
   db.page<BlockRecord>(records().where("lifted_at is null"), "id", paging.page())
 }
 

@@ -6,9 +6,10 @@ import server/db { Page, Tx }
 import server/http { Body, Later }
 import server/row
 import server/verbs { Verbs }
-import ./access { Auditor, Operator, Paging }
+import ./access { Auditor, Operator }
 import ./admission { Device, Status, Trust, Verdict }
 import ./decisions { Sighting, Standing }
+import ./lists { Paging }
 import ./turns
 
 pub fn add_routes(edit router: http.Router<Text>) {
@@ -32,7 +33,7 @@ data Waiting is Json, Row {
   reported_at: Moment,
 }
 
-fn list_queue(_: Auditor, filter: Filter, paging: Paging) -> Page<Waiting> {
+fn list_queue(_: Auditor, filter: Filter, paging: Paging<Filter>) -> Page<Waiting> {
   var waiting = access.sightings().where("status = 'waiting'")
   if filter.workstation_id is some(id) { waiting = waiting.where("workstation_id = {id}") }
   rows: sql.Rows<Waiting> = """

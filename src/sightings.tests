@@ -21,7 +21,8 @@ test "the lab's sightings are listed in the order first seen, and filters combin
 
     searches: List<(Str, List<Int>)> = [
       ("", [1, 2, 3, 4, 5, 6]),
-      ("vendor=&model=&serial=&status=&workstation_id=", [1, 2, 3, 4, 5, 6]),
+      ("vendor=&model=&status=&workstation_id=", [1, 2, 3, 4, 5, 6]),
+      ("vendor=&model=&serial=&status=&workstation_id=", [5]),
       ("vendor=9", [3]),
       ("model=7", [4]),
       ("serial=S1", [1, 2, 3, 4]),

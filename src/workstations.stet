@@ -5,8 +5,9 @@ import sql { Row }
 import server/db { Page, Tx }
 import server/http { Created }
 import server/verbs { Verbs }
-import ./access { Admin, Auditor, Paging }
+import ./access { Admin, Auditor }
 import ./admission { Name, Trust }
+import ./lists { NoFilter, Paging }
 import ./turns
 
 pub fn add_routes(edit router: http.Router<Text>) {
@@ -18,7 +19,7 @@ pub fn add_routes(edit router: http.Router<Text>) {
 
 data Workstation is Json, Row { id: Int, name: Text }
 
-fn list_workstations(_: Auditor, paging: Paging) -> Page<Workstation> {
+fn list_workstations(_: Auditor, paging: Paging<NoFilter>) -> Page<Workstation> {
   db.page<Workstation>(access.workstations(), "id", paging.page())
 }
 
@@ -41,7 +42,7 @@ pub fn check_exists(edit tx: Tx, id: Int) {
 data PortSetting is Json, Row { name: Text, trust: Trust, set_by: Text, set_at: Moment }
 
 // This has the ports whose trust has been set. Any other is untrusted.
-fn list_ports(_: Auditor, edit tx: Tx, id: Int, paging: Paging) -> Page<PortSetting> {
+fn list_ports(_: Auditor, edit tx: Tx, id: Int, paging: Paging<NoFilter>) -> Page<PortSetting> {
   check_exists(edit tx, id)
   rows: sql.Rows<PortSetting> = """
     select port.name, trust, setter.name as set_by, set_at
