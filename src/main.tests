@@ -207,6 +207,7 @@ test "a filter that a list doesn't have gets 400, once the caller is known" {
       (bench.olga, "/sightings", "seriall", "S1"),
       (bench.olga, "/queue", "serial", "S1"),
       (bench.olga, "/blocks", "vendor", "8"),
+      (bench.olga, "/rulings", "verdict", "approved"),
       (bench.olga, "/accounts", "role", "admin"),
       (bench.agent, "/agent/sightings", "status", "admitted"),
     ] {
