@@ -14,6 +14,7 @@ table Listing  | path: Str               | is_paged: Bool | filters: Str {
   blocks       | "/blocks"               | true           | ""
   polls        | "/agent/sightings"      | true           | ""
   queue        | "/queue"                | true           | "workstation_id"
+  rulings      | "/rulings"              | true           | "made_by"
   sightings    | "/sightings"            | true           | "vendor model serial status workstation_id"
   decisions    | "/decisions"            | true           | "serial workstation_id sighting_id rule_id block_id status"
 }

@@ -88,6 +88,16 @@ data Decision is Json {
 data Rule is Json { id: Int, trust: Text, class: Text, added_by: Text, removed_by: Text? }
 data Ruling is Json { id: Int, verdict: Text, made_by: Text, withdrawn_by: Text? }
 
+data RulingInForce is Json {
+  id: Int,
+  verdict: Text,
+  made_by: Text,
+  sighting_id: Int,
+  workstation: Text,
+  port: Text,
+  device: Device,
+}
+
 data Block is Json {
   id: Int,
   vendor: Int,
@@ -111,8 +121,8 @@ data Model {
   rules: Map<Int, Rule> = Map(),
   rules_in_force: Map<(Level, Class), Int> = Map(),
   rulings: Map<Int, Ruling> = Map(),
-  rulings_in_force: Map<Plug, Int> = Map(),
-  blocks: Map<Int, Block> = Map(),  // In the order that they were made
+  rulings_in_force: Map<Plug, Int> = Map(),  // In the order that they were made
+  blocks: Map<Int, Block> = Map(),           // In the order that they were made
   sightings: Map<Plug, Sighting> = Map(),
   decisions: List<Decision> = [],
   accepted: Set<(Plug, ReportId)> = Set(),
@@ -127,6 +137,14 @@ fn Model.oldest_waiting(self) -> Plug? {
 
 fn Model.blocks_in_force(self) -> List<Block> {
   @blocks.values().filter(block => block.lifted_by is none)
+}
+
+fn Model.listed_rulings(self) -> List<RulingInForce> {
+  @rulings_in_force.map((plug, id) => {
+    Ruling { verdict, made_by, .. } = @rulings[id]
+    Sighting { id: sighting_id, workstation, port, device, .. } = @sightings[plug]
+    RulingInForce { id, verdict, made_by, sighting_id, workstation, port, device }
+  })
 }
 
 fn Block.covers(self, gadget: Gadget) -> Bool {
@@ -404,10 +422,11 @@ fn Run.expect_decided_again(edit self, plug: Plug) {
 // ## Comparing them
 
 // Reads every page of a list.
-fn listed<T: Json + Owned>(client: TestClient, path: Str) -> List<T> {
+fn listed<T: Json + Owned>(client: TestClient, path: Str, filter: Str = "") -> List<T> {
   var items = List<T>(), after = ""
   loop {
-    Page { items: more, next } = json.decode<Page<T>>(client.get("{path}?after={after}").body)
+    Page { items: more, next } =
+      json.decode<Page<T>>(client.get("{path}?after={after}&{filter}").body)
     items.append(more)
     after = next else return items
   }
@@ -423,6 +442,15 @@ fn Run.expect_same_sightings(self) {
     for one in own {
       expect json.decode<Sighting>(agent.get("/agent/sightings/{one.id}").body) == one
     }
+  }
+}
+
+fn Run.expect_same_rulings(self) {
+  in_force = @model.listed_rulings()
+  expect listed<RulingInForce>(@people["audrey"], "/rulings") == in_force
+  for operator in Operator.all {
+    expect listed<RulingInForce>(@people["audrey"], "/rulings", "made_by={operator.name}")
+      == in_force.filter(ruling => ruling.made_by == operator.name)
   }
 }
 
@@ -455,6 +483,7 @@ fn expect_agreement(steps: [Step]) {
     for step in steps {
       run.take_step(step)
       run.expect_same_sightings()
+      run.expect_same_rulings()
     }
 
     run.take_step(:retry_all)
