@@ -37,6 +37,7 @@ rule that must always hold, so the rule is kept. Is that what's wanted?
     there are.
 17. An approval or a denial never ignores a field of its body.
 18. A list never ignores a filter that has a value.
+19. The list of rulings has every ruling in force, and no other.
 
 ## Other rules
 - A port is a name on one workstation. It's untrusted until an admin rates it.
@@ -71,6 +72,7 @@ rule that must always hold, so the rule is kept. Is that what's wanted?
   but `decision_id`, or if that's null or anything else but a 64-bit integer.
 - If a device has both an approval and a rule, its admission names the approval.
 - A ruling or a block outlasts its maker's account.
+- `/rulings?made_by=` compares names exactly, even in case. A name that no account has gets 404.
 - A block covers the devices with its vendor, model and exact serial, of any class and on any port.
   With no `serial` it covers the whole model, and with `""` only the units that have none.
 - A block outranks rules, approvals and denials. Every decision about a covered device is `denied`,

@@ -18,7 +18,8 @@ copies don't take more reports a second. Reports wait while a block is made or l
 about two seconds for 5,000 sightings. Polls don't wait.
 
 When an admin leaves, disable their account, and replace the agents' keys that they made, which go on
-working until they're revoked. A workstation's list of keys says who made each.
+working until they're revoked. A workstation's list of keys says who made each. An account's rulings
+outlast it too. If it was stolen, find them with `GET /rulings?made_by=NAME`, and withdraw them.
 
 Once it's up, this sets up a workstation, reports a drive, approves it and asks why it's admitted:
 
@@ -67,6 +68,7 @@ People send their session's token, and agents their key, as a bearer token. The 
 | | `GET /sightings` | The whole lab's, in the order first seen, each as its agent is told it. Filters: `vendor`, `model`, `serial`, `status`, `workstation_id` |
 | | `GET /decisions` | Newest first. Filters: `serial`, `workstation_id`, `sighting_id`, `rule_id`, `block_id`, `status` |
 | | `GET /decisions/:id` | A decision, with its rule, ruling or block and who made that |
+| | `GET /rulings` | Those in force, even beneath a block, oldest first. Filter: `made_by`, the name of an account, even a disabled one |
 | | `GET /blocks`, `/blocks/:id` | The first lists those in force, oldest first. The second shows any |
 | | `GET /allowlists/:trust`, `/workstations`, `/workstations/:id/ports`, `/accounts` | Lists them |
 | | `POST /password`, `/logout` | The first takes `old_password`, `new_password` |
@@ -83,7 +85,8 @@ People send their session's token, and agents their key, as a bearer token. The 
 | | `PUT /accounts/:id/role`, `POST /accounts/:id/disable`, `/accounts/:id/enable` | The first takes `role` |
 
 Lists other than accounts and keys come as `items`, up to 100 at a time. Pass a page's `next` as
-`?after=` for the rest. NOTES.md has the finer rules.
+`?after=` for the rest. Every list gives 400 for a parameter that it doesn't take, and names that in
+`field`. `serial=` finds the devices that have no serial. NOTES.md has the finer rules.
 
 ## Sending a report again
 If you're writing an agent, give each report a `report_id`, so that it counts once however often

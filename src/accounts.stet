@@ -62,6 +62,11 @@ fn list_accounts(_: Auditor, _: NoQuery) -> List<Account> {
   })
 }
 
+// Finds the account that's shown with exactly this name, even if it's disabled.
+pub fn find_id(name: Str) -> Text? {
+  members_sql.list().items.first_where(member => member.name == name)?.id
+}
+
 data NewAccount is Json { name: Text, password: Text, role: Role }
 
 fn add_account(_: Admin, new: NewAccount) -> Created<Account> {

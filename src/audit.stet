@@ -1,4 +1,4 @@
-// Every decision that has been made, and why.
+// Every decision that has been made and why, and the rulings that are in force.
 import error
 import json { Json }
 import sql { Row }
@@ -7,6 +7,7 @@ import server/http
 import server/row
 import server/verbs { Verbs }
 import ./access { Auditor }
+import ./accounts
 import ./admission { Device, Status, Trust, Verdict }
 import ./allowlists { RuleRecord }
 import ./blocks { BlockRecord }
@@ -15,6 +16,7 @@ import ./lists { Paging }
 pub fn add_routes(edit router: http.Router<Text>) {
   router.query("GET /decisions", list_decisions)
   router.query("GET /decisions/:id", explain)
+  router.read("GET /rulings", list_rulings)
 }
 
 // `trust` is the port's level when the decision was made. Nobody has set it for an unrated port.
@@ -167,4 +169,39 @@ fn explain(_: Auditor, edit tx: Tx, id: Int) -> Explanation {
   })
 
   Explanation { decision, rule, ruling, block }
+}
+
+data RulingInForce is Json, Row {
+  id: Int,
+  verdict: Verdict,
+  made_by: Text,
+  made_at: Moment,
+  sighting_id: Int,
+  workstation: Text,
+  port: Text,
+  device: Device,
+}
+
+data RulingFilter is http.Query { made_by: Text? = none }
+
+fn list_rulings(
+  _: Auditor,
+  filter: RulingFilter,
+  paging: Paging<RulingFilter>,
+) -> Page<RulingInForce> {
+  var rulings = access.rulings().where("withdrawn_at is null")
+  if filter.made_by is some(name) {
+    maker_id = error.found(accounts.find_id(name))
+    rulings = rulings.where("made_by = {maker_id}")
+  }
+
+  rows: sql.Rows<RulingInForce> = """
+    select ruling.id, verdict, maker.name as made_by, made_at, sighting_id,
+      workstation.name as workstation, port, class, vendor, model, serial
+    from {rulings}
+    join {access.people()} maker on maker.id = ruling.made_by
+    join {access.sightings()} on sighting.id = ruling.sighting_id
+    join {access.workstations()} on workstation.id = sighting.workstation_id
+    """
+  db.page<RulingInForce>(rows, "id", paging.page())
 }
