@@ -1,6 +1,9 @@
 import tasks
 import server/scenarios { as_user, start, wait }
-import ./lab { add_person, signed_in, try_login, password_of, with_server }
+import ./lab {
+  add_person, ids_in, new_agent, new_workstation, password_of, plug_in, signed_in, try_adding,
+  try_login, with_server,
+}
 
 with scenarios
 
@@ -75,6 +78,33 @@ test "only an admin manages accounts, and never their own" {
     expect try_login("root", password_of("root")).status() == 403
     expect olga.post("/accounts/{root_id}/enable", "").status() == 204
     expect signed_in("root").get("/accounts").status() == 200
+  })
+}
+
+test "an account can't be given a name that passes for another's" {
+  with_server(() => {
+    root = signed_in("root")
+    _ = add_person(root, "olga", "operator")
+    before = root.get("/accounts").body
+    for name in ["\u{43e}lga", "Quinn", "olga b", "..", "a".repeat(65)] {
+      expect try_adding(root, name).status() == 400
+    }
+
+    expect try_adding(root, "olga").status() == 409
+    expect root.get("/accounts").body == before
+    for name in ["olga.b", "a".repeat(64)] { expect try_adding(root, name).status() == 201 }
+  })
+}
+
+test "an account whose name is outside those limits signs in, and its rulings are found" {
+  with_server(() => {
+    start(["ADMIN_NAME=Zoë B", "ADMIN_PASSWORD={password_of("Zoë B")}"])
+    zoe = signed_in("Zoë B")
+    _ = plug_in(new_agent(zoe, new_workstation(zoe, "a")), "front")
+    expect zoe.post("/queue/1/approve", "").status() == 200
+    for name in ["Zo%C3%AB%20B", "Zo%C3%AB+B"] {
+      expect ids_in(zoe.get("/rulings?made_by={name}")) == [1]
+    }
   })
 }
 

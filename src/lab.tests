@@ -21,10 +21,14 @@ pub fn signed_in(name: Str) -> TestClient {
   as_user(name).with_login(try_login(name, password_of(name)))
 }
 
+pub fn try_adding(admin: TestClient, name: Str, role: Str = "operator") -> Reply {
+  body = json.object().put("name", name).put("password", password_of(name)).put("role", role)
+  admin.post("/accounts", body.finish())
+}
+
 // Adds an account, and returns its id and a client that's signed in to it.
 pub fn add_person(admin: TestClient, name: Str, role: Str) -> (Text, TestClient) {
-  body = json.object().put("name", name).put("password", password_of(name)).put("role", role)
-  (admin.post("/accounts", body.finish()).text_at("id"), signed_in(name))
+  (try_adding(admin, name, role).text_at("id"), signed_in(name))
 }
 
 pub fn new_workstation(admin: TestClient, name: Str) -> Int {
