@@ -2,7 +2,7 @@ import tasks
 import server/scenarios { as_user, start, wait }
 import ./lab {
   add_person, ids_in, new_agent, new_workstation, password_of, plug_in, signed_in, try_adding,
-  try_login, with_server,
+  try_login, with_lab, with_server,
 }
 
 with scenarios
@@ -93,6 +93,22 @@ test "an account can't be given a name that passes for another's" {
     expect try_adding(root, "olga").status() == 409
     expect root.get("/accounts").body == before
     for name in ["olga.b", "a".repeat(64)] { expect try_adding(root, name).status() == 201 }
+  })
+}
+
+test "an account takes just the names that a port does, apart from . and .." (
+  odd: Text,
+  letter: Char,
+) {
+  set_time_limit(5m)
+  with_lab(bench => {
+    for name in Set.of([odd, "{letter}", "x{letter}y"]) {
+      if name == "root" or name == "olga" { continue }
+      is_valid = plug_in(bench.agent, name).status() == 200 and name != "." and name != ".."
+      reply = try_adding(bench.root, name)
+      expect reply.status() == if is_valid { 201 } else { 400 }
+      if is_valid { expect reply.text_at("name") == name }
+    }
   })
 }
 
