@@ -109,9 +109,9 @@ rule that must always hold, so the rule is kept. Is that what's wanted?
 - Accounts are disabled, and never deleted. An admin can't disable their own, or change its role.
 - Disabling an admin leaves the agents' keys that they made.
 - A new account needn't change its first password.
-- Accounts' names may be in any script, so two can look alike.
 - Nobody can reset a password: disable the account and add another. To add an admin without signing
   in, start the server with a new `ADMIN_NAME`.
-- A session lasts 12 hours.
+- A session lasts 12 hours. An account keeps only 20, so a further login ends the least recently used.
+- A revoked key is no longer listed.
 - Everything is kept for good. Nothing trims the decisions, and a waiting device stays in the queue
   after it's unplugged.

@@ -84,6 +84,10 @@ People send their session's token, and agents their key, as a bearer token. The 
 | | `POST /accounts` | `name`, `password`, `role` |
 | | `PUT /accounts/:id/role`, `POST /accounts/:id/disable`, `/accounts/:id/enable` | The first takes `role` |
 
+A new account's name is 1 to 64 of `a-z`, `0-9`, `_`, `-`, `.` and `:`, like a port's, and can't be `.`
+or `..`. That doesn't stop near misses, such as `o1ga` for `olga`. It doesn't apply to `ADMIN_NAME`,
+and an existing account keeps whatever name it has.
+
 Lists other than accounts and keys come as `items`, up to 100 at a time. Pass a page's `next` as
 `?after=` for the rest. Every list gives 400 for a parameter that it doesn't take, and names that in
 `field`. `serial=` finds the devices that have no serial. NOTES.md has the finer rules.

@@ -8,6 +8,7 @@ import server/members
 import server/members_sql
 import server/verbs { Verbs }
 import ./access { Admin, Auditor, Role }
+import ./admission { Name }
 import ./database { accounts }
 import ./lists { NoQuery }
 
@@ -67,7 +68,7 @@ pub fn find_id(name: Str) -> Text? {
   members_sql.list().items.first_where(member => member.name == name)?.id
 }
 
-data NewAccount is Json { name: Text, password: Text, role: Role }
+data NewAccount is Json { name: Name, password: Text, role: Role }
 
 fn add_account(_: Admin, new: NewAccount) -> Created<Account> {
   password = members.hash_password(new.password, accounts)

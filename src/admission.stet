@@ -8,7 +8,7 @@ pub type Trust = untrusted | limited | trusted
 pub Trust is Json
 pub Trust is Row
 
-// Classes and ports have one spelling each, so that two names can't look alike and differ.
+// Names have one spelling each, so that two can't look the same and differ.
 const name_letters = ascii_set("abcdefghijklmnopqrstuvwxyz0123456789_-.:")
 
 pub type Name = Text
