@@ -84,8 +84,6 @@ rule that must always hold, so the rule is kept. Is that what's wanted?
 - Blocking and lifting are each all or nothing, use no workstation's allowance, and leave
   `reported_at` alone. Each answers within 10 seconds for a model that has 5,000 sightings, and within
   three minutes for 120,000.
-- Reports, rulings and changes to allowlists or trust wait for a block or a lift to finish, and get 503
-  after 30 seconds. Another block or lift waits too, for up to 30 minutes. Polls don't wait.
 - The reply to a new block has `revoked` beside the block's own fields.
 - Blocks may overlap, but one with the same vendor, model and serial (or none given) as a block in
   force gets 409 `already_blocked`. A second lift gets 409 `already_lifted`.

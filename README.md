@@ -14,8 +14,7 @@ Build it with `stet build`. It needs Postgres 14 or later, and makes its own tab
 That serves http://127.0.0.1:8080 on a development database. For a real one, set `DATABASE_URL` and
 run `tmp/main` itself. `HOST` and `PORT` say where it listens, and `HOSTS` lists the names that it
 answers to. Several copies can share a database, but decisions are saved one at a time, so more
-copies don't take more reports a second. Reports wait while a block is made or lifted, which takes
-about two seconds for 5,000 sightings. Polls don't wait.
+copies don't take more reports a second.
 
 When an admin leaves, disable their account, and replace the agents' keys that they made, which go on
 working until they're revoked. A workstation's list of keys says who made each. An account's rulings
@@ -92,6 +91,24 @@ Lists other than accounts and keys come as `items`, up to 100 at a time. Pass a 
 `?after=` for the rest. Every list gives 400 for a parameter that it doesn't take, and names that in
 `field`. `serial=` finds the devices that have no serial. NOTES.md has the finer rules.
 
+## Blocking a much-reported model
+Making or lifting a block takes time in proportion to its sightings. With the server and Postgres on
+one 4-core machine, and agents polling and reporting, each took:
+
+| Sightings | Time |
+|-|-|
+| 5,000 | About a second |
+| 120,000 | 16 to 25 seconds |
+| 1,200,000, the most that's been tried | Three and a half minutes |
+
+- **Each has 30 minutes,** including any wait for another. After that it gets 503. It's still all or
+  nothing, and `GET /blocks` says which. Check there too if your client gives up first, since the
+  server carries on. The sightings' ids also have to fit in a request's 256 MiB, as some millions do.
+- **The whole lab's reports wait for it,** and so do rulings and changes to allowlists or trust. One
+  that has waited 30 seconds gets 503, and can be sent again.
+- **Polls, searches and logins don't wait,** as long as `SQL_POOL`, which is each copy's number of
+  connections to the database, is at least 4. It's 16 by default.
+
 ## Sending a report again
 If you're writing an agent, give each report a `report_id`, so that it counts once however often
 it's sent:
@@ -137,6 +154,8 @@ it's sent:
 - A report that would end its device's admission isn't refused for being past the allowance.
 - Every decision that's saved is the decision function's answer, whether for a report, a ruling, a
   block or its lifting.
+- Every decision, and every change to an allowlist or a port's trust, waits for its turn at the
+  database. That this leaves connections free for polls is only tested.
 - Every route but `POST /login` and `GET /healthz` needs a session or a key.
 
 These proofs trust Stet's server library, and take the database's answers as given. So these parts
@@ -174,6 +193,10 @@ from renaming a person or a workstation, which changes what auditors are shown f
 - That a report isn't taken for a retry of another workstation's, or of one about another port or device.
 - Which sightings a block or its lifting decides again, and the count of `revoked`.
 - That each of those answers within 10 seconds for 5,000 sightings, while every report gets 200.
+- That each is all or nothing however long it takes, and answers within three minutes for 120,000.
+- That `/rulings` has just the rulings in force, and that `made_by` finds one account's.
+- That a list ignores no filter that has a value, and an approval or a denial no field of its body.
+- Which names a new account may have.
 - That a ruling, rule, rating or block is saved as it was asked for, in its maker's name.
 - That a request which names a decision never overturns a later ruling or withdrawal.
 - That the queue shows each port's present level.
@@ -188,4 +211,5 @@ from renaming a person or a workstation, which changes what auditors are shown f
   there are, which the ids give away.
 
 The tests compare the server's replies and history with a plain model, race callers, inject faults,
-and run two real copies on one database. The scripts in test/ need `python3` and `psql`.
+and run two real copies on one database. The scripts in test/ need `python3` and `psql`. So does
+slow/huge_block.py, which blocks 120,000 drives. It's run by hand, as its first lines say.
