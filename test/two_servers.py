@@ -17,10 +17,12 @@ LARGEST_DEVICE = {"class": "c" * 64, "vendor": 2**32 - 1, "model": 2**32 - 1, "s
 def check_largest_report(admin):
     agent = add_agent(admin, "w" * 64)
     sighting = call(0, agent, "POST", "/agent/reports", {"port": "p" * 64, "device": LARGEST_DEVICE})
-    seen = {"note": "x" * 65_000, "decision_id": sighting["decision_id"]}
+    seen = {"decision_id": sighting["decision_id"]}
+    call(1, admin, "POST", f"/queue/{sighting['id']}/approve", {"note": "x" * 65_000} | seen, 400)
     call(1, admin, "POST", f"/queue/{sighting['id']}/approve", seen)
     polled = call(0, agent, "GET", f"/agent/sightings/{sighting['id']}")
     assert polled["status"] == "admitted" and polled["device"] == LARGEST_DEVICE, polled
+    assert [ruling["device"] for ruling in all_items(admin, "/rulings?made_by=root")] == [LARGEST_DEVICE]
 
 
 def check_revocation_in_a_flood(admin):
