@@ -1,14 +1,5 @@
 # Notes
 
-## Open questions
-A retry is meant to get the first reply, and to add no decision. In two cases that would break a
-rule that must always hold, so the rule is kept. Is that what's wanted?
-- If its sighting has had a later decision, a retry gets that one (rule 6). The first reply could
-  enable a device that has since been blocked or denied, or disable one that has been approved.
-- If its sighting stands at `admitted`, and the rule that it names has been removed or nothing admits
-  it now, a retry adds a decision (rules 1 and 3). Otherwise an agent that kept its `report_id` would
-  be told `admitted` for good.
-
 ## What must always hold
 1. A device is admitted only if its class is on the allowlist for its port's trust level, or an
    operator has approved that exact device on that exact port.
@@ -53,6 +44,7 @@ rule that must always hold, so the rule is kept. Is that what's wanted?
 - `?serial=` finds the devices that have no serial. Any other empty filter filters nothing.
 - A list gives 400 for a query parameter that it doesn't take, even an empty one, once the caller is
   known to be allowed. The lists of accounts and keys take none, not even `after` or `limit`.
+- A route that isn't a list ignores its query, so a `decision_id` there protects nothing.
 - A port or a class that's named `.` or `..` can't go in a path, so it can't be rated or allowed.
 - A ruling or its withdrawal takes effect at once. Adding or removing a class, or rating a port,
   takes effect at each device's next report that's decided.
@@ -109,7 +101,8 @@ rule that must always hold, so the rule is kept. Is that what's wanted?
 - A new account needn't change its first password.
 - Nobody can reset a password: disable the account and add another. To add an admin without signing
   in, start the server with a new `ADMIN_NAME`.
-- A session lasts 12 hours. An account keeps only 20, so a further login ends the least recently used.
+- A session lasts 12 hours. An account keeps only 20, so a further login ends the least recently
+  used. A session's use is only recorded about once a minute, so that order is no finer.
 - A revoked key is no longer listed.
 - Everything is kept for good. Nothing trims the decisions, and a waiting device stays in the queue
   after it's unplugged.
