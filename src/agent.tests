@@ -2,8 +2,8 @@ import tasks
 import server/scenarios { TestClient, kill, move_clock, start, wait }
 import server/test_db
 import ./lab {
-  Lab, block_json, device_json, ids_in, new_agent, new_workstation, plug_in, polled_status,
-  saved_rows, send_report, use_up_allowance, with_lab,
+  Lab, block_json, device_json, ids_in, new_agent, plug_in, polled, saved_rows, send_report,
+  use_up_allowance, with_lab,
 }
 
 with scenarios
@@ -32,10 +32,10 @@ test "removing a class or lowering a port's trust revokes at the next report" {
       bench.rate_port("front", "limited")
     }
 
-    expect polled_status(bench.agent, id) == "admitted"
+    expect polled(bench.agent, id).text_at("status") == "admitted"
     again = plug_in(bench.agent, "front")
     expect again.int_at("id") == id and again.text_at("status") == "waiting"
-    expect polled_status(bench.agent, id) == "waiting"
+    expect polled(bench.agent, id).text_at("status") == "waiting"
   })
 }
 
@@ -51,12 +51,11 @@ test "an idempotency key doesn't bring back an admission" {
 
 test "an agent has neither the trust nor the sightings of another workstation" {
   with_lab(bench => {
-    other = new_agent(bench.root, new_workstation(bench.root, "other"))
     _ = bench.allow("trusted", "storage")
     id = plug_in(bench.agent, "front").int_at("id")
-    expect other.get("/agent/sightings/{id}").status() == 404
-    expect other.get("/agent/sightings").int_at("items.size") == 0
-    expect plug_in(other, "front").text_at("status") == "waiting"
+    expect polled(bench.other_agent, id).status() == 404
+    expect bench.other_agent.get("/agent/sightings").int_at("items.size") == 0
+    expect plug_in(bench.other_agent, "front").text_at("status") == "waiting"
     expect bench.agent.get("/agent/sightings").int_at("items.size") == 1
   })
 }
@@ -73,7 +72,7 @@ test "a device is stored and shown just as it was reported" {
     id = reported.int_at("id")
     for (reply, at) in [
       (reported, ""),
-      (bench.agent.get("/agent/sightings/{id}"), ""),
+      (polled(bench.agent, id), ""),
       (bench.agent.get("/agent/sightings"), "items.0."),
       (bench.olga.get("/queue"), "items.0."),
       (bench.olga.post("/queue/{id}/approve", ""), ""),
@@ -84,9 +83,7 @@ test "a device is stored and shown just as it was reported" {
       expect reply.text_at("{at}port") == "front" and reply.text_at("{at}workstation") == "bench"
     }
 
-    for other in ["aB", "%20ab%20"] {
-      expect bench.olga.get("/decisions?serial={other}").int_at("items.size") == 0
-    }
+    for other in ["aB", "%20ab%20"] { expect bench.decision_count("serial={other}") == 0 }
   })
 }
 
@@ -123,11 +120,10 @@ test "reports of one device that come at once make one sighting" {
 test "a workstation that floods the server is slowed, and no other is" {
   set_time_limit(2m)
   with_lab(bench => {
-    other = new_agent(bench.root, new_workstation(bench.root, "other"))
     statuses = List.filled_by(700, _ => plug_in(bench.agent, "front").status())
     expect statuses[..600].all(status => status == 200) and statuses.has(429)
     expect test_db.rows("select id from decision").size == statuses.count(status => status == 200)
-    expect plug_in(other, "front").status() == 200
+    expect plug_in(bench.other_agent, "front").status() == 200
     expect bench.agent.get("/agent/sightings").status() == 200
   })
 }
@@ -138,14 +134,14 @@ test "removing a class revokes at the next report, even with no allowance left" 
     bench.rate_port("front", "untrusted")
     for class in ["storage", "keyboard"] { _ = bench.allow("untrusted", class) }
     id = plug_in(bench.agent, "front").int_at("id")
-    expect polled_status(bench.agent, id) == "admitted"
+    expect polled(bench.agent, id).text_at("status") == "admitted"
     expect plug_in(bench.agent, "back", "keyboard").text_at("status") == "admitted"
     expect bench.root.delete("/allowlists/untrusted/storage").status() == 204
 
     use_up_allowance(bench.agent)
     revoked = plug_in(bench.agent, "front")
     expect revoked.status() == 200 and revoked.text_at("status") == "waiting"
-    expect polled_status(bench.agent, id) == "waiting"
+    expect polled(bench.agent, id).text_at("status") == "waiting"
     expect bench.olga.get("/queue").int_at("items.0.id") == id
 
     before = saved_rows()
@@ -169,7 +165,7 @@ test "lowering a port's trust revokes on that port alone, even with no allowance
     revoked = plug_in(bench.agent, "front")
     expect revoked.status() == 200 and revoked.text_at("status") == "waiting"
     expect plug_in(bench.agent, "side").status() == 429
-    expect polled_status(bench.agent, side_id) == "admitted"
+    expect polled(bench.agent, side_id).text_at("status") == "admitted"
   })
 }
 
@@ -191,7 +187,7 @@ fn act_out(benches: [Lab], name: Str, past: Past, change: Change, report_id: Str
       id = plug_in(bench.agent, name, name, report_id: report_id).int_at("id")
       if past == :approved { _ = bench.olga.post("/queue/{id}/approve", "") }
       if past == :denied { _ = bench.olga.post("/queue/{id}/deny", "") }
-      status = polled_status(bench.agent, id)
+      status = polled(bench.agent, id).text_at("status")
     }
 
     if change is :lowered | :lowered_and_allowed { bench.rate_port(name, "limited") }
@@ -207,8 +203,7 @@ fn act_out(benches: [Lab], name: Str, past: Past, change: Change, report_id: Str
 test "with no allowance left, a report is decided exactly if that ends an admission" {
   set_time_limit(5m)
   with_lab(busy => {
-    idle_id = new_workstation(busy.root, "idle")
-    idle = Lab { ..copy busy, workstation_id: idle_id, agent: new_agent(busy.root, idle_id) }
+    idle = Lab { ..copy busy, workstation_id: busy.other_id, agent: busy.other_agent }
     var revoked = List<Text>()
     for past in Past.all {
       for change in Change.all {
@@ -222,7 +217,7 @@ test "with no allowance left, a report is decided exactly if that ends an admiss
         reply = plug_in(busy.agent, name, name)
         if was == "admitted" and now != "admitted" {
           expect reply.status() == 200 and reply.text_at("status") == now
-          expect busy.agent.get("/agent/sightings/{reply.int_at("id")}").body == reply.body
+          expect polled(busy.agent, reply.int_at("id")).body == reply.body
           revoked.push(name)
         } else {
           expect reply.status() == 429 and reply.header("retry-after") == "1"
@@ -256,10 +251,9 @@ test "of revoking reports that come at once with no allowance left, just one is 
 test "a revocation that's due lets no other device's report past the allowance" {
   set_time_limit(2m)
   with_lab(bench => {
-    other = new_agent(bench.root, new_workstation(bench.root, "other"))
     _ = bench.allow("untrusted", "storage")
     _ = plug_in(bench.agent, "side")
-    _ = plug_in(other, "rear")
+    _ = plug_in(bench.other_agent, "rear")
     _ = bench.root.delete("/allowlists/untrusted/storage")
 
     use_up_allowance(bench.agent)
@@ -292,8 +286,8 @@ test "a rule admits a keyboard that has no serial" {
       expect send_report(bench.agent, "back", bad).status() == 400
     }
 
-    expect bench.olga.get("/decisions").int_at("items.size") == 3
-    expect bench.olga.get("/decisions?serial=").int_at("items.size") == 2
+    expect bench.decision_count() == 3
+    expect bench.decision_count("serial=") == 2
   })
 }
 
@@ -304,23 +298,18 @@ test "an admission that isn't reported again doesn't expire" {
     _ = bench.root.delete("/allowlists/trusted/storage")
     _ = plug_in(bench.agent, "front", serial: "S2")
     move_clock(24h * 400)
-    expect polled_status(bench.agent, id) == "admitted"
+    expect polled(bench.agent, id).text_at("status") == "admitted"
   })
 }
 
 // ## Retries
-
-fn Lab.decision_count(self, serial: Str? = none) -> Int {
-  query = serial.map(given => "serial={given}") else ""
-  @olga.get("/decisions?{query}").int_at("items.size")
-}
 
 test "a retry gets the first reply and saves nothing, and any other report adds a decision" {
   with_lab(bench => {
     _ = bench.allow("untrusted", "storage")
     first = plug_in(bench.agent, "back", report_id: "r1")
     expect first.status() == 200 and first.text_at("status") == "admitted"
-    expect bench.agent.get("/agent/sightings/{first.int_at("id")}").body == first.body
+    expect polled(bench.agent, first.int_at("id")).body == first.body
 
     before = saved_rows()
     for _ in 0..2 {
@@ -329,12 +318,12 @@ test "a retry gets the first reply and saves nothing, and any other report adds 
       expect retried.status() == 200 and retried.body == first.body
     }
 
-    expect saved_rows() == before and bench.decision_count("S1") == 1
+    expect saved_rows() == before and bench.decision_count("serial=S1") == 1
 
     var last_reported_at = first.text_at("reported_at")
     for i, report_id in [some("r2"), none, none] {
       reported_at = plug_in(bench.agent, "back", report_id: report_id).text_at("reported_at")
-      expect reported_at != last_reported_at and bench.decision_count("S1") == i + 2
+      expect reported_at != last_reported_at and bench.decision_count("serial=S1") == i + 2
       last_reported_at = reported_at
     }
   })
@@ -353,7 +342,7 @@ test "a retry may come by another key, after a restart and years later" {
     expect plug_in(bench.agent, "back", report_id: "r1").status() == 401
     expect plug_in(renewed, "back", report_id: "r1").body == first.body
     expect ids_in(bench.olga.get("/queue")) == [first.int_at("id"), second.int_at("id")]
-    expect bench.decision_count("S1") == 1 and bench.decision_count("S2") == 1
+    expect bench.decision_count("serial=S1") == 1 and bench.decision_count("serial=S2") == 1
 
     kill()
     move_clock(24h * 1000)
@@ -364,11 +353,10 @@ test "a retry may come by another key, after a restart and years later" {
 
 test "a report isn't a retry of one from another workstation, or about another port or device" {
   with_lab(bench => {
-    other = new_agent(bench.root, new_workstation(bench.root, "other"))
     sent: List<(TestClient, Str, Text)> = [
       (bench.agent, "front", device_json()),
       (bench.agent, "back", device_json()),
-      (other, "front", device_json()),
+      (bench.other_agent, "front", device_json()),
       (bench.agent, "front", device_json(serial: "S2")),
       (bench.agent, "front", device_json(serial: "s1")),
       (bench.agent, "front", device_json(serial: "")),
@@ -419,7 +407,7 @@ test "a report that was refused isn't remembered, and retries use up the allowan
 
     statuses = List.filled_by(10, _ => plug_in(bench.agent, "back", report_id: "r1").status())
     expect statuses[0] == 200 and statuses[9] == 429
-    expect bench.decision_count("S1") == 1
+    expect bench.decision_count("serial=S1") == 1
   })
 }
 
@@ -451,11 +439,11 @@ test "a retry is decided only in place of an admission whose grounds have gone" 
         name = "{past.name}.{change.name}"
         _ = act_out([bench], name, past, change, report_id: "r1")
         id = bench.olga.get("/decisions").int_at("items.0.sighting_id")
-        before = bench.agent.get("/agent/sightings/{id}")
+        before = polled(bench.agent, id)
 
         wait(1s)
         retried = plug_in(bench.agent, name, name, report_id: "r1")
-        expect retried.body == bench.agent.get("/agent/sightings/{id}").body
+        expect retried.body == polled(bench.agent, id).body
         expect retried.text_at("reported_at") == before.text_at("reported_at")
         expect plug_in(bench.agent, name, name, report_id: "r1").body == retried.body
         if retried.body != before.body { decided.push("{name}: {retried.text_at("status")}") }

@@ -9,7 +9,6 @@ with scenarios
 
 test "an admission still names its rule and its port's trust after both have changed" {
   with_lab(bench => {
-    (_, audrey) = add_person(bench.root, "audrey", "auditor")
     (_, ada) = add_person(bench.root, "ada", "admin")
     rule_id = bench.allow("trusted", "storage")
     id = plug_in(bench.agent, "front").int_at("decision_id")
@@ -17,13 +16,13 @@ test "an admission still names its rule and its port's trust after both have cha
     _ = ada.put("/workstations/{bench.workstation_id}/ports/front", `{"trust":"limited"}`)
     _ = plug_in(bench.agent, "front")
 
-    why = audrey.get("/decisions/{id}")
+    why = bench.audrey.get("/decisions/{id}")
     expect why.text_at("decision.status") == "admitted"
     expect why.text_at("decision.trust") == "trusted"
     expect why.text_at("decision.trust_set_by") == "root"
     expect why.int_at("rule.id") == rule_id and not why.contains("ruling")
     expect why.text_at("rule.added_by") == "root" and why.text_at("rule.removed_by") == "ada"
-    expect audrey.get("/decisions/99").status() == 404
+    expect bench.audrey.get("/decisions/99").status() == 404
   })
 }
 
@@ -43,15 +42,14 @@ test "an admission still names its operator after they and their approval have g
 
 test "decisions are listed newest first, and can be filtered" {
   with_lab(bench => {
-    other_id = new_workstation(bench.root, "other")
     rule_id = bench.allow("trusted", "storage")
     first = plug_in(bench.agent, "front")
     _ = plug_in(bench.agent, "back", serial: "S2")
-    _ = plug_in(new_agent(bench.root, other_id), "front")
+    _ = plug_in(bench.other_agent, "front")
     _ = plug_in(bench.agent, "front")
 
     expect ids_in(bench.olga.get("/decisions?serial=S1")) == [4, 3, 1]
-    expect ids_in(bench.olga.get("/decisions?workstation_id={other_id}")) == [3]
+    expect ids_in(bench.olga.get("/decisions?workstation_id={bench.other_id}")) == [3]
     expect ids_in(bench.olga.get("/decisions?sighting_id={first.int_at("id")}")) == [4, 1]
     expect ids_in(bench.olga.get("/decisions?rule_id={rule_id}")) == [4, 1]
     expect ids_in(bench.olga.get("/decisions?status=waiting&serial=S2")) == [2]
@@ -78,13 +76,12 @@ test "a search's pages have each match once, wherever they break" {
   with_lab(bench => {
     expect ids_in_pages(bench.olga, "", 1).is_empty()
 
-    other = new_agent(bench.root, new_workstation(bench.root, "other"))
     _ = bench.allow("trusted", "storage")
     for _ in 0..2 {
       _ = plug_in(bench.agent, "front")
       _ = plug_in(bench.agent, "front", serial: "S2")
       _ = plug_in(bench.agent, "back")
-      _ = plug_in(other, "front")
+      _ = plug_in(bench.other_agent, "front")
     }
 
     for _ in 0..3 { _ = plug_in(bench.agent, "front") }

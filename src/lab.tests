@@ -73,25 +73,47 @@ pub fn plug_in(
   send_report(agent, port, device_json(class, serial: serial), report_id)
 }
 
-pub fn polled_status(agent: TestClient, sighting_id: Int) -> Text {
-  agent.get("/agent/sightings/{sighting_id}").text_at("status")
+pub fn polled(agent: TestClient, sighting_id: Int) -> Reply {
+  agent.get("/agent/sightings/{sighting_id}")
 }
 
 pub fn ids_in(page: Reply) -> List<Int> {
   List.filled_by(page.int_at("items.size"), i => page.int_at("items.{i}.id"))
 }
 
-// An admin, an operator, and the agent of a workstation whose port "front" is trusted.
-pub data Lab { root: TestClient, olga: TestClient, workstation_id: Int, agent: TestClient }
+// Three people, and the workstations "bench" and "other", each with an agent that has one key.
+pub data Lab {
+  root: TestClient,    // An admin
+  olga: TestClient,    // An operator
+  audrey: TestClient,  // An auditor
+  workstation_id: Int,
+  agent: TestClient,
+  other_id: Int,
+  other_agent: TestClient,
+}
 
-pub fn with_lab(scene: fn(Lab)) {
+// The allowlists start empty, and no port is rated.
+pub fn with_unrated_lab(scene: fn(Lab)) {
   with_server(() => {
     root = signed_in("root")
-    (_, olga) = add_person(root, "olga", "operator")
-    workstation_id = new_workstation(root, "bench")
-    lab = Lab { root, olga, workstation_id, agent: new_agent(root, workstation_id) }
-    lab.rate_port("front", "trusted")
-    scene(lab)
+    (workstation_id, other_id) = (new_workstation(root, "bench"), new_workstation(root, "other"))
+    scene(Lab {
+      root,
+      olga: add_person(root, "olga", "operator").1,
+      audrey: add_person(root, "audrey", "auditor").1,
+      workstation_id,
+      agent: new_agent(root, workstation_id),
+      other_id,
+      other_agent: new_agent(root, other_id),
+    })
+  })
+}
+
+// The same lab, once the port "front" of "bench" is trusted.
+pub fn with_lab(scene: fn(Lab)) {
+  with_unrated_lab(bench => {
+    bench.rate_port("front", "trusted")
+    scene(bench)
   })
 }
 
@@ -106,6 +128,14 @@ pub fn Lab.allow(self, trust: Str, class: Str) -> Int {
   listed = @root.get("/allowlists/{trust}")
   listed.int_at("items.{listed.int_at("items.size") - 1}.id")
 }
+
+// `filter` is a query, such as "serial=S1".
+pub fn Lab.decision_count(self, filter: Str = "") -> Int {
+  @audrey.get("/decisions?{filter}").int_at("items.size")
+}
+
+// The filter for the decisions about the sighting that a reply showed.
+pub fn about(seen: Reply) -> Text { "sighting_id={seen.int_at("id")}" }
 
 // Reports a device, by default a keyboard, on the port "back" until the workstation's allowance is
 // used up. That gains one report a second, so this ends by spending one as it comes. It's then

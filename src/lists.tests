@@ -1,7 +1,5 @@
 import server/scenarios
-import ./lab {
-  Lab, block_json, device_json, ids_in, new_agent, new_workstation, plug_in, send_report, with_lab,
-}
+import ./lab { Lab, block_json, device_json, ids_in, plug_in, send_report, with_lab }
 
 with scenarios
 
@@ -51,10 +49,9 @@ test "no list ignores a filter that has a value, or an empty serial" (odd: Value
   set_time_limit(5m)
   with_lab(bench => {
     // No value of any filter lets all of these through.
-    other = new_agent(bench.root, new_workstation(bench.root, "other"))
     _ = plug_in(bench.agent, "back")
-    _ = send_report(other, "back", device_json(vendor: 1, model: 1, serial: ""))
-    _ = bench.olga.post("/queue/{plug_in(other, "side").int_at("id")}/deny", "")
+    _ = send_report(bench.other_agent, "back", device_json(vendor: 1, model: 1, serial: ""))
+    _ = bench.olga.post("/queue/{plug_in(bench.other_agent, "side").int_at("id")}/deny", "")
 
     for listing in Listing.all {
       everything = listing.get(bench, [])

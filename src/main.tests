@@ -7,8 +7,8 @@ import server/scenarios { TestClient, anonymous }
 import server/test_db
 import server/two_worlds
 import ./lab {
-  Lab, add_person, block_json, lift_block, new_agent, new_workstation, password_of, device_json,
-  plug_in, polled_status, saved_rows, signed_in, with_lab, with_server,
+  Lab, add_person, block_json, device_json, lift_block, new_agent, new_workstation, password_of,
+  plug_in, polled, saved_rows, signed_in, with_lab, with_server,
 }
 
 with scenarios
@@ -31,7 +31,8 @@ test "reports that race with a removal are answered, and none is admitted after 
     })
 
     expect statuses == [204, 200, 200]
-    expect polled_status(bench.agent, plug_in(bench.agent, "front", serial: "S2").int_at("id"))
+    expect polled(bench.agent, plug_in(bench.agent, "front", serial: "S2").int_at("id"))
+        .text_at("status")
       == "waiting"
   })
 }
@@ -42,7 +43,7 @@ test "a report that races with a withdrawal or a loss of trust leaves no admissi
     if not is_approved { _ = bench.allow("trusted", "storage") }
     id = plug_in(bench.agent, "front").int_at("id")
     if is_approved { _ = bench.olga.post("/queue/{id}/approve", "") }
-    expect polled_status(bench.agent, id) == "admitted"
+    expect polled(bench.agent, id).text_at("status") == "admitted"
 
     simulate(only: [], () => {
       _ = tasks.map_index(3, i => if i > 0 {
@@ -56,8 +57,8 @@ test "a report that races with a withdrawal or a loss of trust leaves no admissi
     })
 
     latest = bench.olga.get("/decisions").int_at("items.0.id")
-    expect bench.agent.get("/agent/sightings/{id}").int_at("decision_id") == latest
-    expect polled_status(bench.agent, id) == "waiting"
+    expect polled(bench.agent, id).int_at("decision_id") == latest
+    expect polled(bench.agent, id).text_at("status") == "waiting"
   })
 }
 
@@ -71,9 +72,9 @@ test "whatever fails, an agent isn't told of an admission whose rule has gone" {
     expect not reply.body.contains("admitted")
 
     // A report that was lost leaves the earlier decision standing.
-    is_saved = polled_status(bench.agent, id) == "waiting"
+    is_saved = polled(bench.agent, id).text_at("status") == "waiting"
     if reply.end is :status(200) { expect is_saved }
-    expect bench.olga.get("/decisions?status=admitted").int_at("items.size") == 1
+    expect bench.decision_count("status=admitted") == 1
     expect plug_in(bench.agent, "front").text_at("status") == "waiting"
   })
 }
@@ -84,12 +85,12 @@ test "whatever fails, a withdrawal is saved whole with its decision, or not at a
     id = plug_in(bench.agent, "front").int_at("id")
     path = "/rulings/{bench.olga.post("/queue/{id}/approve", "").int_at("ruling_id")}/withdraw"
     reply = simulate(() => bench.olga.post(path, ""))
-    is_saved = polled_status(bench.agent, id) == "waiting"
+    is_saved = polled(bench.agent, id).text_at("status") == "waiting"
     if reply.end is :status(200) { expect is_saved }
 
     expect bench.olga.post(path, "").status() == if is_saved { 409 } else { 200 }
-    expect polled_status(bench.agent, id) == "waiting"
-    expect bench.olga.get("/decisions").int_at("items.size") == 3
+    expect polled(bench.agent, id).text_at("status") == "waiting"
+    expect bench.decision_count() == 3
   })
 }
 
@@ -98,12 +99,12 @@ test "whatever fails, an approval is saved whole with its decision, or not at al
   with_lab(bench => {
     id = plug_in(bench.agent, "front").int_at("id")
     reply = simulate(() => bench.olga.post("/queue/{id}/approve", ""))
-    is_saved = polled_status(bench.agent, id) == "admitted"
+    is_saved = polled(bench.agent, id).text_at("status") == "admitted"
     if reply.end is :status(200) { expect is_saved }
     expect test_db.rows("select id from ruling").size == if is_saved { 1 } else { 0 }
 
     expect bench.olga.post("/queue/{id}/approve", "").status() == if is_saved { 409 } else { 200 }
-    expect bench.olga.get("/decisions?status=admitted").int_at("items.size") == 1
+    expect bench.decision_count("status=admitted") == 1
   })
 }
 
@@ -117,7 +118,7 @@ test "copies of a report that come at once are saved once" {
     })
 
     expect replies.all(reply => reply.status() == 200 and reply.body == replies[0].body)
-    expect bench.olga.get("/decisions").int_at("items.size") == if is_known { 2 } else { 1 }
+    expect bench.decision_count() == if is_known { 2 } else { 1 }
   })
 }
 
@@ -139,7 +140,7 @@ test "retries that race with a removal or a block end the admission once" {
       })
     })
 
-    expect bench.olga.get("/decisions").int_at("items.size") == 2
+    expect bench.decision_count() == 2
   })
 }
 
@@ -151,7 +152,7 @@ test "whatever fails, a report that's sent again with its id counts once" {
     retried = plug_in(bench.agent, "front", report_id: "r1")
     expect retried.status() == 200
     if first.end is :status(200) { expect retried.body == first.body }
-    expect bench.olga.get("/decisions").int_at("items.size") == 2
+    expect bench.decision_count() == 2
   })
 }
 
@@ -175,7 +176,7 @@ test "a body with a field that its route doesn't take gets 400, and changes noth
       (root, "POST", "/queue/4/deny", [`"decision_id":4`]),
       (root, "POST", "/blocks", [`"vendor":7,"model":9,"serial":"a","reason":"malware"`]),
       (root, "POST", "/blocks/1/lift", [`"reason":"patched"`]),
-      (root, "POST", "/workstations", [`"name":"other"`]),
+      (root, "POST", "/workstations", [`"name":"third"`]),
       (root, "PUT", "/workstations/1/ports/front", [`"trust":"limited"`]),
       (root, "POST", "/workstations/1/keys", [`"label":"agent"`, password]),
       (root, "POST", "/accounts", [`"name":"pat","role":"operator"`, password]),

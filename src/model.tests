@@ -4,7 +4,7 @@ import json { Json }
 import server/scenarios { Reply, TestClient, kill, start }
 import ./lab {
   add_person, block_json, device_json, expect_conflict, lift_block, naming, new_agent,
-  new_workstation, send_report, signed_in, with_server,
+  new_workstation, polled, send_report, signed_in, with_server,
 }
 
 with scenarios

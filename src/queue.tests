@@ -1,28 +1,27 @@
 import tasks
 import server/scenarios
 import ./lab {
-  add_person, device_json, expect_conflict, naming, new_agent, new_workstation, plug_in,
-  polled_status, saved_rows, send_report, with_lab,
+  add_person, device_json, expect_conflict, naming, plug_in, polled, saved_rows, send_report,
+  with_lab,
 }
 
 with scenarios
 
 test "an approval admits the device on its port, and nowhere else" {
   with_lab(bench => {
-    other_id = new_workstation(bench.root, "other")
-    _ = bench.root.put("/workstations/{other_id}/ports/front", `{"trust":"trusted"}`)
+    _ = bench.root.put("/workstations/{bench.other_id}/ports/front", `{"trust":"trusted"}`)
     bench.rate_port("side", "trusted")
     id = plug_in(bench.agent, "front").int_at("id")
     expect bench.olga.get("/queue").int_at("items.0.id") == id
 
     ruling_id = bench.olga.post("/queue/{id}/approve", "").int_at("ruling_id")
-    expect polled_status(bench.agent, id) == "admitted"
+    expect polled(bench.agent, id).text_at("status") == "admitted"
     expect bench.olga.get("/queue").int_at("items.size") == 0
 
     for elsewhere in [
       plug_in(bench.agent, "side"),
       plug_in(bench.agent, "back"),
-      plug_in(new_agent(bench.root, other_id), "front"),
+      plug_in(bench.other_agent, "front"),
       plug_in(bench.agent, "front", serial: "S2"),
       plug_in(bench.agent, "front", class: "keyboard"),
     ] {
@@ -30,7 +29,7 @@ test "an approval admits the device on its port, and nowhere else" {
     }
 
     expect bench.olga.get("/queue").int_at("items.size") == 5
-    expect bench.olga.get("/queue?workstation_id={other_id}").int_at("items.size") == 1
+    expect bench.olga.get("/queue?workstation_id={bench.other_id}").int_at("items.size") == 1
 
     bench.rate_port("front", "untrusted")
     expect plug_in(bench.agent, "front").int_at("ruling_id") == ruling_id
@@ -76,7 +75,7 @@ test "a denial outranks an allowlist until it's withdrawn" {
     rule_id = bench.allow("trusted", "storage")
     expect plug_in(bench.agent, "front").text_at("status") == "denied"
     expect bench.olga.post("/rulings/{ruling_id}/withdraw", "").int_at("rule_id") == rule_id
-    expect polled_status(bench.agent, id) == "admitted"
+    expect polled(bench.agent, id).text_at("status") == "admitted"
   })
 }
 
@@ -85,26 +84,25 @@ test "a withdrawn approval ends at once, and a late retry doesn't end the next o
     id = plug_in(bench.agent, "front").int_at("id")
     first = bench.olga.post("/queue/{id}/approve", "").int_at("ruling_id")
     expect bench.olga.post("/rulings/{first}/withdraw", "").status() == 200
-    expect polled_status(bench.agent, id) == "waiting"
+    expect polled(bench.agent, id).text_at("status") == "waiting"
 
     expect bench.olga.post("/queue/{id}/approve", "").int_at("ruling_id") != first
     expect bench.olga.post("/rulings/{first}/withdraw", "").status() == 409
-    expect polled_status(bench.agent, id) == "admitted"
+    expect polled(bench.agent, id).text_at("status") == "admitted"
   })
 }
 
 test "neither an auditor nor an agent can rule" {
   with_lab(bench => {
-    (_, audrey) = add_person(bench.root, "audrey", "auditor")
     id = plug_in(bench.agent, "front").int_at("id")
     for path in ["/queue/{id}/approve", "/queue/{id}/deny", "/rulings/1/withdraw"] {
-      expect audrey.post(path, "").status() == 403
+      expect bench.audrey.post(path, "").status() == 403
       expect bench.agent.post(path, "").status() == 401
     }
 
     expect bench.olga.post("/queue/99/approve", "").status() == 404
     expect bench.olga.post("/rulings/99/withdraw", "").status() == 404
-    expect audrey.get("/queue").int_at("items.0.id") == id
+    expect bench.audrey.get("/queue").int_at("items.0.id") == id
   })
 }
 
@@ -122,7 +120,7 @@ test "an operator who's demoted or disabled can no longer rule" {
     expect removal.status() == 204
     expect otto.post("/queue/{id}/approve", "").status() == refusal
     expect otto.post("/rulings/{denied.int_at("ruling_id")}/withdraw", "").status() == refusal
-    expect polled_status(bench.agent, id) == "waiting"
+    expect polled(bench.agent, id).text_at("status") == "waiting"
     expect plug_in(bench.agent, "back").text_at("status") == "denied"
   })
 }
@@ -139,7 +137,8 @@ test "when an approval, a denial and a report come at once, one ruling wins and 
     })
 
     expect statuses == [200, 409, 200] or statuses == [409, 200, 200]
-    expect polled_status(bench.agent, id) == if statuses[0] == 200 { "admitted" } else { "denied" }
+    expect polled(bench.agent, id).text_at("status")
+      == if statuses[0] == 200 { "admitted" } else { "denied" }
   })
 }
 
@@ -162,7 +161,7 @@ test "an approval that's sent again doesn't undo a withdrawal" {
     }
 
     expect saved_rows() == before
-    expect bench.agent.get("/agent/sightings/{id}").body == withdrawn.body
+    expect polled(bench.agent, id).body == withdrawn.body
     expect withdrawn.text_at("status") == "waiting"
 
     again = bench.olga.post("/queue/{id}/approve", naming(withdrawn.int_at("decision_id")))
@@ -195,7 +194,7 @@ test "a ruling's body may leave the decision out, but not garble it" {
     }
 
     expect bench.olga.post(path, "decision_id=1", :form).status() == 400
-    expect polled_status(bench.agent, id) == "waiting"
+    expect polled(bench.agent, id).text_at("status") == "waiting"
 
     // Each of these comes after a withdrawal, apart from the first.
     for body in ["", "", "\{\}"] {
@@ -219,8 +218,8 @@ test "a misspelled field doesn't undo a withdrawal" {
       }
     }
 
-    expect polled_status(bench.agent, 1) == "waiting"
-    expect bench.olga.get("/decisions").int_at("items.size") == 3
+    expect polled(bench.agent, 1).text_at("status") == "waiting"
+    expect bench.decision_count() == 3
     expect_conflict(bench.olga.post("/queue/1/approve", naming(1)), "stale")
     expect bench.olga.post("/queue/1/approve", "\{\}").status() == 200
   })
@@ -241,7 +240,7 @@ test "however retries race with a withdrawal, the withdrawal stands" {
     })
 
     expect statuses == [200, 409, 409, 200]
-    expect polled_status(bench.agent, id) == "waiting"
+    expect polled(bench.agent, id).text_at("status") == "waiting"
   })
 }
 
@@ -255,8 +254,8 @@ test "the queue shows a port's trust as it is now, and decisions keep what it wa
     expect queue.text_at("items.0.trust") == "untrusted"
     expect queue.int_at("items.0.decision_id") == decision_id
     expect bench.olga.get("/decisions/{decision_id}").text_at("decision.trust") == "trusted"
-    expect bench.agent.get("/agent/sightings/{id}").text_at("trust") == "trusted"
-    expect bench.olga.get("/decisions?sighting_id={id}").int_at("items.size") == 1
+    expect polled(bench.agent, id).text_at("trust") == "trusted"
+    expect bench.decision_count("sighting_id={id}") == 1
 
     // Nothing else in the queue's item differs from what the agent was told.
     expect queue.json_at("items.0") == waiting.body.replace("trusted", "untrusted")
@@ -281,7 +280,7 @@ test "a device that has no serial can be denied, but never approved" {
 
     denied = bench.olga.post("/queue/{id}/deny", "")
     expect denied.status() == 200 and denied.text_at("status") == "denied"
-    expect polled_status(bench.agent, drive_id) == "admitted"
+    expect polled(bench.agent, drive_id).text_at("status") == "admitted"
     expect_conflict(bench.olga.post("/queue/{id}/approve", ""), "not_waiting")
 
     rule_id = bench.allow("untrusted", "storage")

@@ -1,22 +1,19 @@
 import server/scenarios
-import ./lab {
-  add_person, device_json, ids_in, new_agent, new_workstation, plug_in, send_report, with_lab,
-}
+import ./lab { device_json, ids_in, plug_in, send_report, with_lab }
 
 with scenarios
 
 test "the lab's sightings are listed in the order first seen, and filters combine" {
   with_lab(bench => {
-    (_, audrey) = add_person(bench.root, "audrey", "auditor")
-    other = new_agent(bench.root, new_workstation(bench.root, "other"))
     _ = bench.allow("trusted", "storage")
     _ = plug_in(bench.agent, "front")
-    _ = plug_in(other, "front")
+    _ = plug_in(bench.other_agent, "front")
     for device in [device_json(vendor: 9), device_json(model: 7), device_json(serial: "")] {
       _ = send_report(bench.agent, "front", device)
     }
 
-    _ = bench.olga.post("/queue/{plug_in(other, "back", serial: "s1").int_at("id")}/deny", "")
+    id = plug_in(bench.other_agent, "back", serial: "s1").int_at("id")
+    _ = bench.olga.post("/queue/{id}/deny", "")
     _ = plug_in(bench.agent, "front")
 
     searches: List<(Str, List<Int>)> = [
@@ -33,12 +30,12 @@ test "the lab's sightings are listed in the order first seen, and filters combin
       ("vendor=7&model=9&serial=S1&status=waiting&workstation_id=2", [2]),
       ("vendor=9&model=7", []),
     ]
-    for (query, ids) in searches { expect ids_in(audrey.get("/sightings?{query}")) == ids }
+    for (query, ids) in searches { expect ids_in(bench.audrey.get("/sightings?{query}")) == ids }
 
-    next = audrey.get("/sightings?serial=S1&limit=3").text_at("next")
-    expect ids_in(audrey.get("/sightings?serial=S1&after={next}")) == [4]
+    next = bench.audrey.get("/sightings?serial=S1&limit=3").text_at("next")
+    expect ids_in(bench.audrey.get("/sightings?serial=S1&after={next}")) == [4]
     for bad in ["vendor=x", "status=blocked", "serial=%00"] {
-      expect audrey.get("/sightings?{bad}").status() == 400
+      expect bench.audrey.get("/sightings?{bad}").status() == 400
     }
 
     expect bench.agent.get("/sightings").status() == 401
