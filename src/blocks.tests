@@ -415,15 +415,35 @@ test "a long block or lift is saved whole or not at all, whenever the server is 
   })
 }
 
-data Write { by: TestClient, method: Text, path: Text, body: Text }
+const a_report = "\{\"port\":\"front\",\"device\":{device_json()}\}"
+const a_block = block_json("S1")
 
-fn Write.new(by: TestClient, method: Str, path: Str, body: Str = "") -> Write {
-  Write { by, method, path, body }
+// Every kind of request that a block holds up. If one is sent many times, one copy gets the status
+// `first`, and the others get `rest`.
+table HeldUpWrite | method: Str | path: Str                    | body: Str              | first: Int | rest: Int {
+  report          | "POST"      | "/agent/reports"             | a_report               | 200        | 200
+  approve         | "POST"      | "/queue/1/approve"           | ""                     | 409        | 409
+  deny            | "POST"      | "/queue/1/deny"              | ""                     | 409        | 409
+  withdraw        | "POST"      | "/rulings/1/withdraw"        | ""                     | 200        | 409
+  add_class       | "PUT"       | "/allowlists/trusted/hub"    | ""                     | 204        | 204
+  remove_class    | "DELETE"    | "/allowlists/trusted/hub"    | ""                     | 404        | 404
+  rate_port       | "PUT"       | "/workstations/1/ports/side" | `{"trust":"limited"}`  | 204        | 204
+  block           | "POST"      | "/blocks"                    | a_block                | 201        | 409
+  lift            | "POST"      | "/blocks/1/lift"             | `{"reason":"patched"}` | 200        | 409
+}
+
+// Only an agent can report, and an admin can do all the rest.
+fn HeldUpWrite.is_by_admin(self) -> Bool { self != :report }
+
+// Returns the reply's status.
+fn Lab.send(self, write: HeldUpWrite) -> Int {
+  client = if write.is_by_admin() { @root } else { @other_agent }
+  client.call(write.method, write.path, write.body).status()
 }
 
 // Keeps a block on model 9 half made until `meanwhile` has ended. Each of `others` is sent once the
 // block has begun. Returns their statuses.
-fn Lab.during_block(self, others: [Write], meanwhile: fn()) -> List<Int> {
+fn Lab.during_block(self, others: [HeldUpWrite], meanwhile: fn()) -> List<Int> {
   var held = test_db.of_scene()
   held.idle_transaction_timeout = none
   with db.Pool = db.new_pool(), db.Db = held {
@@ -436,7 +456,7 @@ fn Lab.during_block(self, others: [Write], meanwhile: fn()) -> List<Int> {
       () => @olga.with_slow_body(1s).post("/blocks", block_json(none)),
       () => {
         wait(2s)
-        tasks.map(others, write => write.by.call(write.method, write.path, write.body).status())
+        tasks.map(others, write => @send(write))
       },
     )
     expect block.status() == 201
@@ -444,30 +464,12 @@ fn Lab.during_block(self, others: [Write], meanwhile: fn()) -> List<Int> {
   }
 }
 
-// Every kind of request that a block holds up. If it's sent many times, one gets the first status,
-// and the rest get the second.
-fn Lab.held_up_writes(self) -> List<(Write, Int, Int)> {
-  report = "\{\"port\":\"front\",\"device\":{device_json()}\}"
-  [
-    (Write(@other_agent, "POST", "/agent/reports", report), 200, 200),
-    (Write(@root, "POST", "/queue/1/approve"), 409, 409),
-    (Write(@root, "POST", "/queue/1/deny"), 409, 409),
-    (Write(@root, "POST", "/rulings/1/withdraw"), 200, 409),
-    (Write(@root, "PUT", "/allowlists/trusted/hub"), 204, 204),
-    (Write(@root, "DELETE", "/allowlists/trusted/hub"), 404, 404),
-    (Write(@root, "PUT", "/workstations/1/ports/side", `{"trust":"limited"}`), 204, 204),
-    (Write(@root, "POST", "/blocks", block_json("S1")), 201, 409),
-    (Write(@root, "POST", "/blocks/1/lift", `{"reason":"patched"}`), 200, 409),
-  ]
-}
-
 test "polls, searches and logins don't wait for a block, however many writes do" {
   set_time_limit(5m)
-  (kind, connections) = (each(0..9), each(4, 16))
+  (write, connections) = (each(HeldUpWrite.all), each(4, 16))
   with_unrated_lab(bench => {
     start(["SQL_POOL={connections}"])
     seen = bench.rule_on(plug_in(bench.agent, "front"), "approve")
-    (write, first, rest) = bench.held_up_writes()[kind]
 
     wait(2m)  // The next poll has to record its key's use.
     statuses = bench.during_block(List.filled(20, write), () => {
@@ -478,19 +480,20 @@ test "polls, searches and logins don't wait for a block, however many writes do"
       expect Clock.now() - began < 1s
     })
 
-    expect statuses.sorted() == [first] + List.filled(19, rest)
+    expect statuses.sorted() == [write.first] + List.filled(19, write.rest)
   })
 }
 
 test "an admin who's demoted or disabled while their write waits for its turn changes nothing" {
   set_time_limit(5m)
-  (kind, is_demoted) = (each(1..9), each(true, false))
+  write = each(HeldUpWrite.all.filter(kind => kind.is_by_admin()))
+  is_demoted = each(true, false)
   with_unrated_lab(bench => {
     start(["SQL_POOL=4"])  // The block then has the only turn.
     (_, ada) = add_person(bench.root, "ada", "admin")
     account = "/accounts/{ada.get("/accounts").text_at("0.id")}"
     _ = bench.rule_on(plug_in(bench.agent, "front"), "approve")
-    statuses = bench.during_block([bench.held_up_writes()[kind].0], () => {
+    statuses = bench.during_block([write], () => {
       removal = if is_demoted {
         ada.put("{account}/role", `{"role":"auditor"}`)
       } else {
