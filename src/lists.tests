@@ -1,4 +1,4 @@
-import server/scenarios
+import server/scenarios { anonymous }
 import ./lab { Lab, block_json, device_json, ids_in, plug_in, send_report, with_lab }
 
 with scenarios
@@ -39,6 +39,24 @@ test "each list refuses any parameter that it doesn't take, and names it" (odd: 
         expect reply.status() == 400
         if not name.is_empty() { expect reply.text_at("field") == name }
       }
+    }
+  })
+}
+
+test "a filter that a list doesn't have gets 400, once the caller is known" {
+  with_lab(bench => {
+    for (client, path, name, value) in [
+      (bench.olga, "/decisions", "vendor", "8"),
+      (bench.olga, "/sightings", "seriall", "S1"),
+      (bench.olga, "/queue", "serial", "S1"),
+      (bench.olga, "/blocks", "vendor", "8"),
+      (bench.olga, "/rulings", "verdict", "approved"),
+      (bench.olga, "/accounts", "role", "admin"),
+      (bench.agent, "/agent/sightings", "status", "admitted"),
+    ] {
+      reply = client.get("{path}?{name}={value}")
+      expect reply.status() == 400 and reply.text_at("field") == name
+      expect anonymous().get("{path}?{name}={value}").status() == 401
     }
   })
 }

@@ -201,24 +201,6 @@ test "a body with a field that its route doesn't take gets 400, and changes noth
   })
 }
 
-test "a filter that a list doesn't have gets 400, once the caller is known" {
-  with_lab(bench => {
-    for (client, path, name, value) in [
-      (bench.olga, "/decisions", "vendor", "8"),
-      (bench.olga, "/sightings", "seriall", "S1"),
-      (bench.olga, "/queue", "serial", "S1"),
-      (bench.olga, "/blocks", "vendor", "8"),
-      (bench.olga, "/rulings", "verdict", "approved"),
-      (bench.olga, "/accounts", "role", "admin"),
-      (bench.agent, "/agent/sightings", "status", "admitted"),
-    ] {
-      reply = client.get("{path}?{name}={value}")
-      expect reply.status() == 400 and reply.text_at("field") == name
-      expect anonymous().get("{path}?{name}={value}").status() == 401
-    }
-  })
-}
-
 // ## Callers
 // The people share everything, so what matters for them is their roles.
 
