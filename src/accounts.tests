@@ -1,8 +1,8 @@
 import tasks
-import server/scenarios { as_user, start, wait }
+import server/scenarios { TestClient, as_user, start, wait }
 import ./lab {
-  add_person, ids_in, new_agent, new_workstation, password_of, plug_in, signed_in, try_adding,
-  try_login, with_lab, with_server,
+  Lab, add_person, ids_in, new_agent, new_workstation, password_of, plug_in, signed_in, try_adding,
+  try_login, with_lab, with_server, with_unrated_lab,
 }
 
 with scenarios
@@ -40,6 +40,38 @@ test "a session lasts 12 hours, however much it's used" {
 
     wait(2m)
     expect root.get("/accounts").status() == 401
+  })
+}
+
+// Logs Olga in again, a second apart, until she has 20 sessions. Returns them, oldest first.
+fn Lab.fill_sessions(self) -> List<TestClient> {
+  [@olga] + List.filled_by(19, _ => {
+    wait(1s)
+    signed_in("olga")
+  })
+}
+
+test "a 21st login ends the session that was least recently used" {
+  with_unrated_lab(bench => {
+    var sessions = bench.fill_sessions()
+    wait(5m)
+    expect sessions[0].get("/queue").status() == 200
+
+    sessions.push(signed_in("olga"))
+    expect sessions.map(one => one.get("/queue").status()) == [200, 401] + List.filled(19, 200)
+  })
+}
+
+test "a session's use in its first minute doesn't save it from that" {
+  (age, statuses) = each((45s, [401, 200]), (65s, [200, 401]))
+  with_unrated_lab(bench => {
+    began = Clock.now()
+    sessions = bench.fill_sessions()
+    wait(began + age - Clock.now())
+    expect sessions[0].get("/queue").status() == 200
+
+    _ = signed_in("olga")
+    expect sessions[..2].map(one => one.get("/queue").status()) == statuses
   })
 }
 

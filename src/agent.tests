@@ -1,9 +1,10 @@
 import tasks
-import server/scenarios { TestClient, kill, move_clock, start, wait }
+import time
+import server/scenarios { Reply, TestClient, kill, move_clock, start, wait }
 import server/test_db
 import ./lab {
   Lab, block_json, device_json, ids_in, new_agent, plug_in, polled, saved_rows, send_report,
-  use_up_allowance, with_lab,
+  use_up_allowance, with_lab, with_unrated_lab,
 }
 
 with scenarios
@@ -326,6 +327,24 @@ test "a retry gets the first reply and saves nothing, and any other report adds 
       expect reported_at != last_reported_at and bench.decision_count("serial=S1") == i + 2
       last_reported_at = reported_at
     }
+  })
+}
+
+fn time_reported(told: Reply) -> Moment {
+  time.parse(told.text_at("reported_at")) else panic("reported_at should be a time")
+}
+
+test "a retry that follows a newer report gets that one's reply" {
+  with_unrated_lab(bench => {
+    first = plug_in(bench.agent, "front", report_id: "r1")
+    wait(1s)
+    second = plug_in(bench.agent, "front", report_id: "r2")
+    expect time_reported(second) > time_reported(first)
+
+    wait(1s)
+    retried = plug_in(bench.agent, "front", report_id: "r1")
+    expect retried.status() == 200 and retried.body == second.body
+    expect bench.decision_count() == 2
   })
 }
 

@@ -1,6 +1,8 @@
 import server/scenarios { anonymous }
 import server/test_db
-import ./lab { add_person, new_agent, new_workstation, plug_in, signed_in, with_server }
+import ./lab {
+  add_person, new_agent, new_workstation, plug_in, polled, signed_in, with_server, with_unrated_lab,
+}
 
 with scenarios
 
@@ -17,6 +19,24 @@ test "a key stands for its workstation until it's revoked" {
     expect first.get("/agent").status() == 200
     expect root.delete("/workstations/{one}/keys/{key_id}").status() == 204
     expect first.get("/agent").status() == 401 and second.get("/agent").status() == 200
+  })
+}
+
+test "a revoked key is no longer listed, and another key sees what it reported" {
+  with_unrated_lab(bench => {
+    keys = "/workstations/{bench.workstation_id}/keys"
+    first_id = bench.root.get(keys).text_at("0.id")
+    second = new_agent(bench.root, bench.workstation_id)
+    second_id = bench.root.get(keys).text_at("1.id")
+    reported = plug_in(bench.agent, "front")
+
+    for status in [204, 404] {
+      expect bench.root.delete("{keys}/{first_id}").status() == status
+    }
+
+    listed = bench.root.get(keys)
+    expect listed.int_at("size") == 1 and listed.text_at("0.id") == second_id
+    expect polled(second, reported.int_at("id")).body == reported.body
   })
 }
 

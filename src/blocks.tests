@@ -217,6 +217,27 @@ test "a block is shown as it was made, to people and never to agents" {
   })
 }
 
+test "a block outlasts its maker's account" {
+  with_unrated_lab(bench => {
+    _ = bench.allow("untrusted", "storage")
+    _ = plug_in(bench.agent, "front")
+    id = bench.block(block_json(none), revoked: 1)
+    olga_id = bench.root.get("/accounts").text_at("1.id")
+    expect bench.root.post("/accounts/{olga_id}/disable", "").status() == 204
+    expect bench.olga.get("/blocks").status() == 401
+
+    drives = ["S1", "S2"].map(serial => plug_in(bench.agent, "front", serial: serial))
+    for told in drives { expect_blocked(told, id) }
+    listed = bench.root.get("/blocks")
+    expect ids_in(listed) == [id] and listed.text_at("items.0.made_by") == "olga"
+
+    bench.lift(id)
+    for seen in drives {
+      expect polled(bench.agent, seen.int_at("id")).text_at("status") == "admitted"
+    }
+  })
+}
+
 test "overlapping blocks take over from each other, and lifting goes by today's rules" {
   with_unrated_lab(bench => {
     _ = bench.allow("untrusted", "storage")

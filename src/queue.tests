@@ -1,8 +1,8 @@
 import tasks
 import server/scenarios
 import ./lab {
-  add_person, device_json, expect_conflict, naming, plug_in, polled, saved_rows, send_report,
-  with_lab,
+  add_person, device_json, expect_conflict, ids_in, naming, plug_in, polled, saved_rows,
+  send_report, with_lab, with_unrated_lab,
 }
 
 with scenarios
@@ -225,6 +225,15 @@ test "a misspelled field doesn't undo a withdrawal" {
   })
 }
 
+test "a decision_id in the query protects nothing" {
+  with_lab(bench => {
+    expect plug_in(bench.agent, "back").int_at("decision_id") == 1
+    expect bench.olga.post("/queue/1/approve", naming(1)).status() == 200
+    expect bench.olga.post("/rulings/1/withdraw", "").status() == 200
+    expect bench.olga.post("/queue/1/approve?decision_id=1", "").text_at("status") == "admitted"
+  })
+}
+
 test "however retries race with a withdrawal, the withdrawal stands" {
   with_lab(bench => {
     waiting = plug_in(bench.agent, "front")
@@ -259,6 +268,24 @@ test "the queue shows a port's trust as it is now, and decisions keep what it wa
 
     // Nothing else in the queue's item differs from what the agent was told.
     expect queue.json_at("items.0") == waiting.body.replace("trusted", "untrusted")
+  })
+}
+
+test "the queue's next page follows on, whatever has been ruled on since" {
+  set_time_limit(2m)
+  with_unrated_lab(bench => {
+    ids = List.filled_by(101, i => plug_in(bench.agent, "front", serial: "S{i + 1}").int_at("id"))
+    first_page = bench.olga.get("/queue")
+    expect ids_in(first_page) == ids[..100]
+
+    ruling_id = bench.olga.post("/queue/{ids[0]}/approve", "").int_at("ruling_id")
+    expect bench.olga.post("/queue/{ids[99]}/approve", "").status() == 200
+    last_page = bench.olga.get("/queue?after={first_page.text_at("next")}")
+    expect ids_in(last_page) == [ids[100]] and not last_page.body.contains("next")
+
+    expect bench.olga.post("/rulings/{ruling_id}/withdraw", "").status() == 200
+    expect ids_in(bench.olga.get("/queue?limit=1")) == [ids[0]]
+    for bad in ["0", "101", ""] { expect bench.olga.get("/queue?limit={bad}").status() == 400 }
   })
 }
 

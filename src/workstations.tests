@@ -1,5 +1,5 @@
-import server/scenarios
-import ./lab { add_person, new_workstation, signed_in, with_server }
+import server/scenarios { Reply }
+import ./lab { add_person, new_workstation, signed_in, with_server, with_unrated_lab }
 
 with scenarios
 
@@ -29,5 +29,21 @@ test "a port keeps its latest trust level, and who set it" {
     expect ports.int_at("items.size") == 1
     expect ports.text_at("items.0.trust") == "limited" and ports.text_at("items.0.set_by") == "ada"
     expect root.get("/workstations/{two}/ports").int_at("items.size") == 0
+  })
+}
+
+fn names_in(page: Reply) -> List<Text> {
+  List.filled_by(page.int_at("items.size"), i => page.text_at("items.{i}.name"))
+}
+
+test "a workstation's ports are listed by name" {
+  with_unrated_lab(bench => {
+    for port in ["side", "back", "front"] { bench.rate_port(port, "trusted") }
+
+    ports = "/workstations/{bench.workstation_id}/ports"
+    first_page = bench.root.get("{ports}?limit=2")
+    expect names_in(first_page) == ["back", "front"]
+    expect names_in(bench.root.get("{ports}?after={first_page.text_at("next")}")) == ["side"]
+    expect bench.root.get("/workstations/99/ports").status() == 404
   })
 }
