@@ -18,7 +18,7 @@ from concurrent.futures import ThreadPoolExecutor
 from threading import Event
 
 sys.path.append(str(pathlib.Path(__file__).parent.parent / "test"))
-from lab import add_agent, call, log_in_admin, running, send, sql
+from lab import add_agent, call, log_in_admin, post_in_time, report_body, running, send, sql
 
 WORKSTATIONS = 240
 DRIVES_EACH = int(sys.argv[1]) if sys.argv[1:] else 500
@@ -68,10 +68,9 @@ def busy(agents):
             assert time.monotonic() - began < MOST_POLL_SECONDS
 
     def keep_reporting(copy, agent):
-        device = {"class": "storage", "vendor": 7, "model": 8, "serial": "S1"}
         while not is_over.wait(1):
-            report = {"port": "back", "device": device, "report_id": str(uuid.uuid4())}
-            while (reply := send(copy, agent, "POST", "/agent/reports", report))[0] == 503:
+            body = report_body(port="back", model=8, report_id=str(uuid.uuid4()))
+            while (reply := send(copy, agent, "POST", "/agent/reports", body))[0] == 503:
                 time.sleep(1)
             assert reply[0] == 200 and b"admitted" in reply[1], reply
 
@@ -86,26 +85,18 @@ def busy(agents):
             job.result()
 
 
-def post_in_time(token, path, body, status):
-    began = time.monotonic()
-    reply = call(0, token, "POST", path, body, status)
-    seconds = time.monotonic() - began
-    print(f"POST {path} took {seconds:.1f} s", flush=True)
-    assert seconds < MOST_SECONDS
-    return reply
-
-
 def check_block_and_lift(admin, agents, model, **unit):
     def drives_that_are(status):
         return call(1, admin, "GET", f"/sightings?vendor=7&model={model}&status={status}")["items"]
 
     with busy(agents):
-        block = post_in_time(admin, "/blocks", {"vendor": 7, "model": model, "reason": "malware"} | unit, 201)
+        body = {"vendor": 7, "model": model, "reason": "malware"} | unit
+        block = post_in_time(MOST_SECONDS, 0, admin, "/blocks", body, 201)
         assert block["revoked"] == DRIVES
         assert drives_that_are("admitted") == []
         assert int(sql(f"select count(*) from decision where block_id = {block['id']}")) == DRIVES
 
-        post_in_time(admin, f"/blocks/{block['id']}/lift", {"reason": "patched"}, 200)
+        post_in_time(MOST_SECONDS, 0, admin, f"/blocks/{block['id']}/lift", {"reason": "patched"}, 200)
         assert drives_that_are("denied") == drives_that_are("waiting") == []
 
 

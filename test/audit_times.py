@@ -8,7 +8,7 @@ import time
 from concurrent.futures import ThreadPoolExecutor
 from datetime import datetime
 
-from lab import add_agent, call, log_in_admin, running, sql
+from lab import add_agent, call, log_in_admin, report, report_body, running, sql
 
 WORKSTATIONS = 24
 REPORTS_EACH = 40
@@ -50,15 +50,13 @@ FALSE_RECORDS = {
 
 def report_all(agent):
     for n in range(REPORTS_EACH):
-        device = {"class": "storage", "vendor": 7, "model": 9, "serial": f"S{n % 2}"}
-        call(n, agent, "POST", "/agent/reports", {"port": "front", "device": device})
+        report(n, agent, report_body(serial=f"S{n % 2}"))
 
 
 def retry_all(agent):
     """Most of these are retries, which are decided only if they meet an admission that's due to end."""
     for n in range(2 * REPORTS_EACH):
-        device = {"class": "storage", "vendor": 7, "model": 9, "serial": "S1"}
-        call(n, agent, "POST", "/agent/reports", {"port": "front", "device": device, "report_id": f"r{n // 5}"})
+        report(n, agent, report_body(report_id=f"r{n // 5}"))
 
 
 def add_and_remove_class(admin):
@@ -93,15 +91,15 @@ def block_and_lift(admin):
 
 def race(admin):
     agents = [add_agent(admin, f"bench-{n}") for n in range(WORKSTATIONS)]
-    camera = {"port": "front", "device": {"class": "camera", "vendor": 7, "model": 8, "serial": "C"}}
-    call(0, agents[0], "POST", "/agent/reports", camera)
+    camera = report_body(device_class="camera", model=8, serial="C")
+    report(0, agents[0], camera)
 
     def report_camera():
         for n in range(5 * REPORTS_EACH):
-            call(n, agents[0], "POST", "/agent/reports", camera)
+            report(n, agents[0], camera)
 
     def repeat(change):
-        while not all(report.done() for report in reports):
+        while not all(job.done() for job in reports):
             change(admin)
 
     with ThreadPoolExecutor(len(agents) + 9) as pool:

@@ -6,7 +6,7 @@ import time
 from concurrent.futures import ThreadPoolExecutor
 from threading import Event
 
-from lab import add_agent, all_items, call, log_in_admin, running, sql
+from lab import add_agent, all_items, call, log_in_admin, post_in_time, report, report_body, running, sql
 
 WORKSTATIONS = 20
 DRIVES_EACH = 250
@@ -17,8 +17,7 @@ serials = itertools.count()
 
 
 def report_new_drive(copy, agent, model):
-    device = {"class": "storage", "vendor": 7, "model": model, "serial": f"S{next(serials)}"}
-    return call(copy, agent, "POST", "/agent/reports", {"port": "back", "device": device})
+    return report(copy, agent, report_body(port="back", model=model, serial=f"S{next(serials)}"))
 
 
 def fill_lab(agents):
@@ -54,19 +53,11 @@ def reporting(agents):
             job.result()
 
 
-def post_in_time(copy, token, path, body, status):
-    began = time.monotonic()
-    reply = call(copy, token, "POST", path, body, status)
-    seconds = time.monotonic() - began
-    print(f"POST {path} took {seconds:.1f} s")
-    assert seconds < MOST_SECONDS
-    return reply
-
-
 def check_block(admin, agents):
     admitted = "/sightings?vendor=7&model=9&status=admitted"
     with reporting(agents):
-        block = post_in_time(0, admin, "/blocks", {"vendor": 7, "model": 9, "reason": LONGEST_REASON}, 201)
+        body = {"vendor": 7, "model": 9, "reason": LONGEST_REASON}
+        block = post_in_time(MOST_SECONDS, 0, admin, "/blocks", body, 201)
         assert all_items(admin, admitted) == []
 
     assert block["revoked"] >= WORKSTATIONS * DRIVES_EACH
@@ -84,7 +75,7 @@ def check_block(admin, agents):
 
 def check_lift(admin, agents, block):
     with reporting(agents):
-        post_in_time(1, admin, f"/blocks/{block['id']}/lift", {"reason": LONGEST_REASON}, 200)
+        post_in_time(MOST_SECONDS, 1, admin, f"/blocks/{block['id']}/lift", {"reason": LONGEST_REASON}, 200)
     assert {drive["status"] for drive in all_items(admin, "/sightings")} == {"admitted"}
 
 

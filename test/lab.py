@@ -31,6 +31,25 @@ def call(copy, token, method, path, body=None, status=200):
     return json.loads(text) if text.startswith(b"{") else None
 
 
+def post_in_time(most_seconds, copy, token, path, body, status):
+    began = time.monotonic()
+    reply = call(copy, token, "POST", path, body, status)
+    seconds = time.monotonic() - began
+    print(f"POST {path} took {seconds:.1f} s", flush=True)
+    assert seconds < most_seconds
+    return reply
+
+
+def report_body(port="front", device_class="storage", vendor=7, model=9, serial="S1", report_id=None):
+    """A report, which is of a certain drive unless the caller says otherwise."""
+    body = {"port": port, "device": {"class": device_class, "vendor": vendor, "model": model, "serial": serial}}
+    return body if report_id is None else body | {"report_id": report_id}
+
+
+def report(copy, agent, body):
+    return call(copy, agent, "POST", "/agent/reports", body)
+
+
 def all_items(token, path):
     """Reads every page of a list, from both copies."""
     page = call(0, token, "GET", path)

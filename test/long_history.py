@@ -6,7 +6,7 @@ It counts the rows that Postgres reads, which doesn't depend on the machine's sp
 import itertools
 from urllib.parse import urlencode
 
-from lab import add_agent, call, log_in_admin, rows_read, running, sql
+from lab import add_agent, call, log_in_admin, report, report_body, rows_read, running, sql
 
 WORKSTATIONS = 20
 DEVICES_EACH = 5
@@ -24,11 +24,6 @@ FILTERS = {
 
 # Enough for two pages of 100 from each of a workstation's devices. The history has over 200,000.
 MOST_ROWS = 2000
-
-
-def report(agent, device_class, serial, **fields):
-    device = {"class": device_class, "vendor": 7, "model": 9, "serial": serial}
-    return call(0, agent, "POST", "/agent/reports", {"port": "front", "device": device} | fields)
 
 
 def repeat_reports(device_class, times):
@@ -53,20 +48,21 @@ def make_history(admin):
     The rest have been busy since. Returns a busy workstation's key.
     """
     retired = add_agent(admin, "retired")
-    call(0, admin, "POST", f"/queue/{report(retired, 'camera', 'once')['id']}/deny")
-    report(retired, "camera", "left waiting")
+    camera = report(0, retired, report_body(device_class="camera", serial="once"))
+    call(0, admin, "POST", f"/queue/{camera['id']}/deny")
+    report(0, retired, report_body(device_class="camera", serial="left waiting"))
     call(0, admin, "PUT", "/allowlists/trusted/modem", status=204)
-    report(retired, "modem", "old")
+    report(0, retired, report_body(device_class="modem", serial="old"))
     repeat_reports("modem", 10 * REPEATS)
     call(0, admin, "POST", "/blocks", {"vendor": 7, "model": 9, "serial": "bad", "reason": "malware"}, 201)
-    report(add_agent(admin, "infected"), "dongle", "bad")
+    report(0, add_agent(admin, "infected"), report_body(device_class="dongle", serial="bad"))
     repeat_reports("dongle", 3 * REPEATS)
 
     call(0, admin, "PUT", "/allowlists/trusted/storage", status=204)
     for n in range(WORKSTATIONS):
         agent = add_agent(admin, f"bench-{n}")
         for device in range(DEVICES_EACH):
-            report(agent, "storage", f"S{n}-{device}")
+            report(0, agent, report_body(serial=f"S{n}-{device}"))
     repeat_reports("storage", REPEATS)
     return agent
 
@@ -125,8 +121,9 @@ def check_ruling_on_an_old_decision():
     with running(copies=2):
         admin = log_in_admin()
         agent = add_agent(admin, "office")
-        scanner = report(agent, "scanner", "waiting")
-        call(0, admin, "POST", f"/queue/{report(agent, 'printer', 'approved')['id']}/approve")
+        scanner = report(0, agent, report_body(device_class="scanner", serial="waiting"))
+        printer = report(0, agent, report_body(device_class="printer", serial="approved"))
+        call(0, admin, "POST", f"/queue/{printer['id']}/approve")
     for device_class in ["scanner", "printer"]:
         repeat_reports(device_class, 3 * REPEATS)
 
@@ -153,7 +150,8 @@ def check_retry(agent):
     sql("insert into report select sighting_id, 'r' || id from decision; analyze report")
     before = rows_read("report") + rows_read("decision")
     with running(copies=1):
-        first, retried = [report(agent, "storage", f"S{WORKSTATIONS - 1}-0", report_id="new") for _ in range(2)]
+        body = report_body(serial=f"S{WORKSTATIONS - 1}-0", report_id="new")
+        first, retried = [report(0, agent, body) for _ in range(2)]
     count = rows_read("report") + rows_read("decision") - before
     assert retried == first
     assert 0 < count < REPEATS / 10, f"read {count} rows for a report and its retry"

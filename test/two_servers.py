@@ -5,18 +5,19 @@ from concurrent.futures import ThreadPoolExecutor
 from threading import Barrier, Event
 from urllib.parse import urlencode
 
-from lab import add_agent, all_items, call, log_in_admin, running, send
+from lab import add_agent, all_items, call, log_in_admin, report, report_body, running, send
 
 WORKSTATIONS = 12
 REPORTS_EACH = 40
 COPIES = 12
 LONGEST_SERIAL = "".join(chr(0x20000 + i * 131) for i in range(255))
-LARGEST_DEVICE = {"class": "c" * 64, "vendor": 2**32 - 1, "model": 2**32 - 1, "serial": LONGEST_SERIAL}
+LARGEST = report_body(port="p" * 64, device_class="c" * 64, vendor=2**32 - 1, model=2**32 - 1, serial=LONGEST_SERIAL)
+LARGEST_DEVICE = LARGEST["device"]
 
 
 def check_largest_report(admin):
     agent = add_agent(admin, "w" * 64)
-    sighting = call(0, agent, "POST", "/agent/reports", {"port": "p" * 64, "device": LARGEST_DEVICE})
+    sighting = report(0, agent, LARGEST)
     seen = {"decision_id": sighting["decision_id"]}
     call(1, admin, "POST", f"/queue/{sighting['id']}/approve", {"note": "x" * 65_000} | seen, 400)
     call(1, admin, "POST", f"/queue/{sighting['id']}/approve", seen)
@@ -28,12 +29,11 @@ def check_largest_report(admin):
 def check_revocation_in_a_flood(admin):
     """The largest report revokes while others keep its workstation's allowance empty."""
     agent = add_agent(admin, "flooded")
-    largest = {"port": "p" * 64, "device": LARGEST_DEVICE}
     rule = f"/allowlists/untrusted/{LARGEST_DEVICE['class']}"
     call(0, admin, "PUT", rule, status=204)
-    assert call(0, agent, "POST", "/agent/reports", largest)["status"] == "admitted"
+    assert report(0, agent, LARGEST)["status"] == "admitted"
 
-    keyboard = {"port": "front", "device": {"class": "keyboard", "vendor": 1, "model": 2, "serial": ""}}
+    keyboard = report_body(device_class="keyboard", vendor=1, model=2, serial="")
     is_empty, is_over = Event(), Event()
 
     def flood():
@@ -48,7 +48,7 @@ def check_revocation_in_a_flood(admin):
         try:
             assert is_empty.wait(120)
             call(1, admin, "DELETE", rule, status=204)
-            revoked = call(0, agent, "POST", "/agent/reports", largest)
+            revoked = report(0, agent, LARGEST)
         finally:
             is_over.set()
         for job in floods:
@@ -63,8 +63,7 @@ def check_revocation_in_a_flood(admin):
 def report_from_all(agents, expected):
     def report_all(agent):
         for n in range(REPORTS_EACH):
-            device = {"class": "storage", "vendor": 7, "model": 9, "serial": f"S{n}"}
-            reply = call(n, agent, "POST", "/agent/reports", {"port": "front", "device": device})
+            reply = report(n, agent, report_body(serial=f"S{n}"))
             assert reply["status"] == expected, reply
 
     began = time.monotonic()
@@ -84,23 +83,23 @@ def check_busy_lab(admin):
     assert len(all_items(admin, "/decisions")) == earlier + 2 * WORKSTATIONS * REPORTS_EACH
 
 
-def decision_count(admin, report):
-    return len(all_items(admin, f"/decisions?{urlencode({'serial': report['device']['serial']})}"))
+def decision_count(admin, body):
+    return len(all_items(admin, f"/decisions?{urlencode({'serial': body['device']['serial']})}"))
 
 
-def check_copies_at_once(admin, agent, report):
+def check_copies_at_once(admin, agent, body):
     """Half go to each server. Returns the reply that they all got."""
-    earlier = decision_count(admin, report)
+    earlier = decision_count(admin, body)
     ready = Barrier(COPIES)
 
     def send_copy(n):
         ready.wait()
-        return call(n, agent, "POST", "/agent/reports", report)
+        return report(n, agent, body)
 
     with ThreadPoolExecutor(COPIES) as pool:
         replies = list(pool.map(send_copy, range(COPIES)))
     assert replies == [replies[0]] * COPIES, replies
-    assert decision_count(admin, report) == earlier + 1
+    assert decision_count(admin, body) == earlier + 1
     return replies[0]
 
 
@@ -112,10 +111,10 @@ with running(copies=2):
 
     key = add_agent(token, "retrying")
     for n in range(10):
-        check_copies_at_once(token, key, {"port": "p" * 64, "device": LARGEST_DEVICE, "report_id": str(n) * 64})
-    drive = {"port": "back", "device": {"class": "storage", "vendor": 7, "model": 9, "serial": "R"}, "report_id": "r1"}
+        check_copies_at_once(token, key, LARGEST | {"report_id": str(n) * 64})
+    drive = report_body(port="back", serial="R", report_id="r1")
     first_reply = check_copies_at_once(token, key, drive)
 
 with running(copies=1):
-    assert call(0, key, "POST", "/agent/reports", drive) == first_reply
+    assert report(0, key, drive) == first_reply
     assert decision_count(token, drive) == 1
