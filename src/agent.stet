@@ -9,8 +9,9 @@ import server/row
 import server/verbs { Verbs }
 import ./access { Agent }
 import ./admission { Device, Name }
-import ./decisions { Sighting, Standing }
+import ./decisions
 import ./lists { NoFilter, Paging }
+import ./sightings { Sighting, Standing, StandingRow, standings }
 import ./turns
 
 pub fn add_routes(edit router: http.Router<Text>) {
@@ -120,8 +121,8 @@ fn ends_admission(edit tx: Tx, agent: Agent, sent: Report) -> Bool {
   decisions.would_revoke(edit tx, sighting)
 }
 
-fn own_standings(caller: SignedIn<Text>) -> sql.Rows<Standing> {
-  decisions.standings(access.agent(caller).sightings().read_only())
+fn own_standings(caller: SignedIn<Text>) -> sql.Rows<StandingRow> {
+  standings(access.agent(caller).sightings().read_only())
 }
 
 fn poll_all(caller: SignedIn<Text>, paging: Paging<NoFilter>) -> Page<Standing> {

@@ -1,13 +1,10 @@
-// Makes decisions and saves them. A sighting is one device on one port, however often it's
-// reported. Its latest decision stands, and the earlier ones are kept for auditors.
-import json { Json }
+// Makes decisions and saves them.
 import sql { Row }
 import server/db { Tx }
 import server/row
 import ./access { Sightings, Writable }
 import ./admission { Block, Decision, Device, Port, Rule, Ruling, Status, Trust }
-
-pub data Sighting is Row { id: Int, port: Port, device: Device, status: Status }
+import ./sightings { Sighting, Standing, standings }
 
 // A decision as its columns have it.
 data Outcome { status: Status, rule_id: Int?, ruling_id: Int?, block_id: Int? }
@@ -241,29 +238,4 @@ fn save(edit tx: Tx, sightings: Writable<Sightings>, decided: [NewDecision]) {
       order by decision.sighting_id desc, decision.id desc limit 1)
     where id in ({ids})
     """)
-}
-
-// A sighting with its standing decision. `trust` is its port's level when that was made.
-pub data Standing is Json, Row {
-  id: Int,
-  workstation: Text,
-  port: Text,
-  device: Device,
-  trust: Trust,
-  status: Status,
-  decision_id: Int,
-  rule_id: Int?,
-  ruling_id: Int?,
-  block_id: Int?,
-  reported_at: Moment,
-}
-
-pub fn standings(sightings: sql.Rows<Sightings>) -> sql.Rows<Standing> {
-  """
-    select sighting.id, workstation.name as workstation, port, class, vendor, model, serial, trust,
-      sighting.status, decision.id as decision_id, rule_id, ruling_id, block_id, reported_at
-    from {sightings}
-    join {access.workstations()} on workstation.id = sighting.workstation_id
-    join {access.decisions()} on decision.id = sighting.decision_id
-    """
 }

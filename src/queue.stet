@@ -8,8 +8,9 @@ import server/row
 import server/verbs { Verbs }
 import ./access { Auditor, Operator }
 import ./admission { Device, Status, Trust, Verdict }
-import ./decisions { Sighting, Standing }
+import ./decisions
 import ./lists { Paging }
+import ./sightings { Sighting, Standing, standings }
 import ./turns
 
 pub fn add_routes(edit router: http.Router<Text>) {
@@ -21,30 +22,21 @@ pub fn add_routes(edit router: http.Router<Text>) {
 
 data Filter is http.Query { workstation_id: Int? = none }
 
-// Unlike a Standing's, this `trust` is the port's level now, since that's what a ruling is made on.
-data Waiting is Json, Row {
-  id: Int,
-  workstation: Text,
-  port: Text,
-  device: Device,
-  trust: Trust,
-  status: Status,
-  decision_id: Int,
-  reported_at: Moment,
-}
+data Waiting is Row { standing: Standing, trust_now: Trust }
 
-fn list_queue(_: Auditor, filter: Filter, paging: Paging<Filter>) -> Page<Waiting> {
+// A ruling is made on the port's level now, so that's shown in place of its level at the decision.
+fn Waiting.shown(self) -> Standing { Standing { ..@standing, trust: @trust_now } }
+
+fn list_queue(_: Auditor, filter: Filter, paging: Paging<Filter>) -> Page<Standing> {
   var waiting = access.sightings().where("status = 'waiting'")
   if filter.workstation_id is some(id) { waiting = waiting.where("workstation_id = {id}") }
   rows: sql.Rows<Waiting> = """
-    select sighting.id, workstation.name as workstation, sighting.port, class, vendor, model, serial,
-      coalesce(port.trust, 'untrusted') as trust, sighting.status, decision.id as decision_id, reported_at
-    from {waiting}
-    join {access.workstations()} on workstation.id = sighting.workstation_id
-    join {access.decisions()} on decision.id = sighting.decision_id
-    left join {access.ports()} on port.workstation_id = sighting.workstation_id and port.name = sighting.port
+    select standing.*, coalesce(port.trust, 'untrusted') as trust_now
+    from {standings(waiting)} standing
+    left join {access.ports()} on port.workstation_id = standing.workstation_id and port.name = standing.port
     """
-  db.page<Waiting>(rows, "id", paging.page())
+  page = db.page<Waiting>(rows, "id", paging.page())
+  Page { items: page.items.map(one => one.shown()), next: page.next }
 }
 
 // The decision that the operator saw in the queue. A null is refused, since a client that sends
