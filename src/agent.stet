@@ -10,7 +10,9 @@ import server/verbs { Verbs }
 import ./access { Agent }
 import ./admission { Device, Name }
 import ./decisions
+import ./grounds
 import ./lists { NoFilter, Paging }
+import ./retries
 import ./sightings { Sighting, Standing, StandingRow, standings }
 import ./turns
 
@@ -48,7 +50,7 @@ fn report(caller: SignedIn<Text>, sent: Report) -> Standing {
       some(id) => (save_id(_, _, sighting, id) returned true
           and decisions.decide_again(_, _, sighting) returned result)
         or (save_id(_, _, sighting, id) returned false
-          and decisions.tell_again(_, _, sighting) returned result)
+          and retries.tell_again(_, _, sighting) returned result)
     }
   }
 
@@ -65,7 +67,7 @@ fn report(caller: SignedIn<Text>, sent: Report) -> Standing {
 
     sighting = save_sighting(edit tx, agent, sent)
     if sent.report_id is some(id) and not save_id(edit tx, agent, sighting, id) {
-      decisions.tell_again(edit tx, agent.sightings(), sighting)
+      retries.tell_again(edit tx, agent.sightings(), sighting)
     } else {
       decisions.decide_again(edit tx, agent.sightings(), sighting)
     }
@@ -106,7 +108,7 @@ fn save_id(edit tx: Tx, agent: Agent, sighting: Sighting, id: Name) -> Bool {
 fn ends_admission(edit tx: Tx, agent: Agent, sent: Report) -> Bool {
   claim if succeeds {
     last Tx.one<Sighting> returned found and match found {
-      some(sighting) => decisions.would_revoke(_, sighting) returned result
+      some(sighting) => grounds.would_revoke(_, sighting) returned result
       none => not result
     }
   }
@@ -118,7 +120,7 @@ fn ends_admission(edit tx: Tx, agent: Agent, sent: Report) -> Bool {
       and vendor = {device.vendor} and model = {device.model} and serial = {device.serial}
     """)
     else return false
-  decisions.would_revoke(edit tx, sighting)
+  grounds.would_revoke(edit tx, sighting)
 }
 
 fn own_standings(caller: SignedIn<Text>) -> sql.Rows<StandingRow> {
