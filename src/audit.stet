@@ -1,4 +1,4 @@
-// Every decision that has been made and why, and the rulings that are in force.
+// Every decision that has been made, and why.
 import error
 import json { Json }
 import sql { Row }
@@ -8,15 +8,15 @@ import server/row
 import server/verbs { Verbs }
 import ./access { Auditor }
 import ./accounts
-import ./admission { Device, Status, Trust, Verdict }
+import ./admission { Device, Status, Trust }
 import ./allowlists { RuleRecord }
 import ./blocks { BlockRecord }
 import ./lists { Paging }
+import ./rulings { RulingRecord }
 
 pub fn add_routes(edit router: http.Router<Text>) {
   router.query("GET /decisions", list_decisions)
   router.query("GET /decisions/:id", explain)
-  router.read("GET /rulings", list_rulings)
 }
 
 // `trust` is the port's level when the decision was made. Nobody has set it for an unrated port.
@@ -129,25 +129,6 @@ fn Filter.sightings(self) -> sql.Rows<access.Sightings>? {
   rows
 }
 
-data RulingRecord is Json, Row {
-  id: Int,
-  verdict: Verdict,
-  made_by: Text,
-  made_at: Moment,
-  withdrawn_by: Text?,
-  withdrawn_at: Moment?,
-}
-
-fn ruling_records() -> sql.Rows<RulingRecord> {
-  """
-    select ruling.id, verdict, maker.name as made_by, made_at,
-      withdrawer.name as withdrawn_by, withdrawn_at
-    from {access.rulings()}
-    join {access.people()} maker on maker.id = ruling.made_by
-    left join {access.people()} withdrawer on withdrawer.id = ruling.withdrawn_by
-    """
-}
-
 data Explanation is Json {
   decision: DecisionRecord,
   rule: RuleRecord?,
@@ -161,7 +142,7 @@ fn explain(_: Auditor, edit tx: Tx, id: Int) -> Explanation {
     rule_id => row.required(tx.find<RuleRecord>(allowlists.records(), rule_id))
   )
   ruling = decision.ruling_id.map(ruling_id => {
-    row.required(tx.find<RulingRecord>(ruling_records(), ruling_id))
+    row.required(tx.find<RulingRecord>(rulings.records(access.rulings()), ruling_id))
   })
 
   block = decision.block_id.map(block_id => {
@@ -169,39 +150,4 @@ fn explain(_: Auditor, edit tx: Tx, id: Int) -> Explanation {
   })
 
   Explanation { decision, rule, ruling, block }
-}
-
-data RulingInForce is Json, Row {
-  id: Int,
-  verdict: Verdict,
-  made_by: Text,
-  made_at: Moment,
-  sighting_id: Int,
-  workstation: Text,
-  port: Text,
-  device: Device,
-}
-
-data RulingFilter is http.Query { made_by: Text? = none }
-
-fn list_rulings(
-  _: Auditor,
-  filter: RulingFilter,
-  paging: Paging<RulingFilter>,
-) -> Page<RulingInForce> {
-  var rulings = access.rulings().where("withdrawn_at is null")
-  if filter.made_by is some(name) {
-    maker_id = error.found(accounts.find_id(name))
-    rulings = rulings.where("made_by = {maker_id}")
-  }
-
-  rows: sql.Rows<RulingInForce> = """
-    select ruling.id, verdict, maker.name as made_by, made_at, sighting_id,
-      workstation.name as workstation, port, class, vendor, model, serial
-    from {rulings}
-    join {access.people()} maker on maker.id = ruling.made_by
-    join {access.sightings()} on sighting.id = ruling.sighting_id
-    join {access.workstations()} on workstation.id = sighting.workstation_id
-    """
-  db.page<RulingInForce>(rows, "id", paging.page())
 }

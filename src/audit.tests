@@ -1,9 +1,6 @@
 import json
 import server/scenarios { TestClient }
-import ./lab {
-  add_person, block_json, device_json, ids_in, new_agent, new_workstation, plug_in, signed_in,
-  with_lab, with_server,
-}
+import ./lab { add_person, block_json, ids_in, plug_in, with_lab }
 
 with scenarios
 
@@ -129,56 +126,5 @@ test "a search by block combines with the other filters" {
     // The approval that's beneath the block isn't what decided.
     expect not bench.olga.get("/decisions/4").body.contains("ruling")
     expect not bench.olga.get("/decisions/2").body.contains("block")
-  })
-}
-
-test "a disabled operator's rulings can be found and withdrawn, even beneath a block" {
-  with_server(() => {
-    root = signed_in("root")
-    (olga_id, olga) = add_person(root, "olga", "operator")
-    (_, pat) = add_person(root, "pat", "operator")
-    (_, audrey) = add_person(root, "audrey", "auditor")
-    agent = new_agent(root, new_workstation(root, "a"))
-    for n in 1..=4 { _ = plug_in(agent, "front", serial: "S{n}") }
-    for (person, path) in [
-      (olga, "/queue/1/approve"),
-      (pat, "/queue/2/approve"),
-      (olga, "/queue/3/deny"),
-      (olga, "/queue/4/approve"),
-      (pat, "/rulings/4/withdraw"),
-      (root, "/accounts/{olga_id}/disable"),
-    ] {
-      expect person.post(path, "").status() < 300
-    }
-
-    expect pat.post("/blocks", block_json("S1")).status() == 201
-    for path in ["/rulings", "/rulings?made_by="] { expect ids_in(audrey.get(path)) == [1, 2, 3] }
-    for slip in ["olag", "Olga", "olga%20", "olg%25", "%00", olga_id[..]] {
-      expect pat.get("/rulings?made_by={slip}").status() == 404
-    }
-
-    expect agent.get("/rulings").status() == 401
-    next = pat.get("/rulings?made_by=olga&limit=1").text_at("next")
-    expect ids_in(pat.get("/rulings?made_by=olga&after={next}")) == [3]
-
-    hers = pat.get("/rulings?made_by=olga")
-    expect ids_in(hers) == [1, 3] and hers.text_at("items.1.verdict") == "denied"
-    expect hers.json_at("items.0")
-      == json.object()
-        .put("id", 1)
-        .put("verdict", "approved")
-        .put("made_by", "olga")
-        .put("made_at", pat.get("/decisions/5").text_at("ruling.made_at"))
-        .put("sighting_id", 1)
-        .put("workstation", "a")
-        .put("port", "front")
-        .put("device", json.parse(device_json()).root().tree())
-        .finish()
-
-    for id in ids_in(hers) {
-      expect pat.post("/rulings/{id}/withdraw", "").status() == 200
-    }
-
-    expect ids_in(pat.get("/rulings?made_by=olga")).is_empty()
   })
 }

@@ -36,7 +36,7 @@ pub data PortTrust is Row { trust: Trust, trust_set_by: Text? }
 data Rating is Row { port: Port, port_trust: PortTrust }
 
 // A decision that names a block also records any ruling that's in force beneath it. Nobody is
-// shown that, but it tells queue.is_stale which decisions came before a withdrawal.
+// shown that, but it tells rulings.is_stale which decisions came before a withdrawal.
 pub data NewDecision {
   sighting_id: Int,
   outcome: Outcome,

@@ -18,6 +18,7 @@ import ./blocks
 import ./database
 import ./decisions
 import ./queue
+import ./rulings
 import ./sightings
 import ./turns
 import ./workstations
@@ -51,6 +52,7 @@ fn add_routes(edit router: http.Router<Text>) {
   agent.add_routes(edit router)
   allowlists.add_routes(edit router)
   queue.add_routes(edit router)
+  rulings.add_routes(edit router)
   blocks.add_routes(edit router)
   sightings.add_routes(edit router)
   audit.add_routes(edit router)
