@@ -13,6 +13,7 @@ import ./allowlists { RuleRecord }
 import ./blocks { BlockRecord }
 import ./lists { Paging }
 import ./rulings { RulingRecord }
+import ./sightings { SerialFilter }
 
 pub fn add_routes(edit router: http.Router<Text>) {
   router.query("GET /decisions", list_decisions)
@@ -49,7 +50,7 @@ fn decision_records() -> sql.Rows<DecisionRecord> {
 }
 
 data Filter is http.Query {
-  serial: Text?? = none,  // `serial=` is read as some(none), and finds the devices that have none.
+  serial: SerialFilter = none,
   workstation_id: Int? = none,
   sighting_id: Int? = none,
   rule_id: Int? = none,
@@ -105,13 +106,13 @@ fn newest_matches(filter: Filter, max_id: Int, count: Int) -> sql.Rows<DecisionI
     order = "block_id desc, id desc"
   }
 
-  sightings =
+  matching =
     filter.sightings() else return "select id from {decisions} order by {order} limit {count}"
 
   // Postgres takes every sighting to be average. A limit that it can't see makes it plan to stop
   // early, where it would otherwise sort all of a busy one's decisions.
   """
-    select newest.id from {sightings}, lateral (
+    select newest.id from {matching}, lateral (
       select id from {decisions} where sighting_id = any(array[sighting.id])
       order by sighting_id desc, id desc limit (select {count}::bigint)) newest
     order by newest.id desc limit {count}
@@ -122,9 +123,7 @@ fn newest_matches(filter: Filter, max_id: Int, count: Int) -> sql.Rows<DecisionI
 fn Filter.sightings(self) -> sql.Rows<access.Sightings>? {
   if @serial is none and @workstation_id is none and @sighting_id is none { return none }
 
-  var rows = access.sightings()
-  if @serial is some(serial) { rows = rows.where("serial = {serial else ""}") }
-  if @workstation_id is some(id) { rows = rows.where("workstation_id = {id}") }
+  var rows = sightings.Filter { serial: @serial, workstation_id: @workstation_id }.rows()
   if @sighting_id is some(id) { rows = rows.where("id = {id}") }
   rows
 }

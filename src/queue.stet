@@ -18,8 +18,8 @@ data Waiting is Row { standing: Standing, trust_now: Trust }
 fn Waiting.shown(self) -> Standing { Standing { ..@standing, trust: @trust_now } }
 
 fn list_queue(_: Auditor, filter: Filter, paging: Paging<Filter>) -> Page<Standing> {
-  var waiting = access.sightings().where("status = 'waiting'")
-  if filter.workstation_id is some(id) { waiting = waiting.where("workstation_id = {id}") }
+  seen = sightings.Filter { workstation_id: filter.workstation_id }.rows()
+  waiting = seen.where("status = 'waiting'")
   rows: sql.Rows<Waiting> = """
     select standing.*, coalesce(port.trust, 'untrusted') as trust_now
     from {standings(waiting)} standing

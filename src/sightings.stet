@@ -42,21 +42,28 @@ pub fn standings(sightings: sql.Rows<Sightings>) -> sql.Rows<StandingRow> {
     """
 }
 
-data Filter is http.Query {
+// A query's `serial=` is read as some(none), and finds the devices that have none.
+pub type SerialFilter = Text??
+
+pub data Filter is http.Query {
   vendor: Int? = none,
   model: Int? = none,
-  serial: Text?? = none,  // `serial=` is read as some(none), and finds the devices that have none.
+  serial: SerialFilter = none,
   status: Status? = none,
   workstation_id: Int? = none,
 }
 
+pub fn Filter.rows(self) -> sql.Rows<Sightings> {
+  var rows = access.sightings()
+  if @vendor is some(vendor) { rows = rows.where("vendor = {vendor}") }
+  if @model is some(model) { rows = rows.where("model = {model}") }
+  if @serial is some(serial) { rows = rows.where("serial = {serial else ""}") }
+  if @status is some(status) { rows = rows.where("status = {status}") }
+  if @workstation_id is some(id) { rows = rows.where("workstation_id = {id}") }
+  rows
+}
+
 // This has the whole lab's, so it shows what a block would hit and where a device has been.
 fn list_sightings(_: Auditor, filter: Filter, paging: Paging<Filter>) -> Page<Standing> {
-  var rows = access.sightings()
-  if filter.vendor is some(vendor) { rows = rows.where("vendor = {vendor}") }
-  if filter.model is some(model) { rows = rows.where("model = {model}") }
-  if filter.serial is some(serial) { rows = rows.where("serial = {serial else ""}") }
-  if filter.status is some(status) { rows = rows.where("status = {status}") }
-  if filter.workstation_id is some(id) { rows = rows.where("workstation_id = {id}") }
-  db.page<Standing>(standings(rows), "id", paging.page())
+  db.page<Standing>(standings(filter.rows()), "id", paging.page())
 }
