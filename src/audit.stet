@@ -11,6 +11,7 @@ import ./accounts
 import ./admission { Device, Status, Trust }
 import ./allowlists { RuleRecord }
 import ./blocks { BlockRecord }
+import ./history { DecisionId }
 import ./lists { Paging }
 import ./rulings { RulingRecord }
 import ./sightings { SerialFilter }
@@ -58,8 +59,6 @@ data Filter is http.Query {
   status: Status? = none,
 }
 
-data DecisionId is Row { id: Int }
-
 fn list_decisions(
   _: Auditor,
   edit tx: Tx,
@@ -73,50 +72,27 @@ fn list_decisions(
   [first] = start.items else return Page<DecisionRecord> { items: [], next: none }
 
   // One more than the page holds shows whether there's another page.
-  found = newest_matches(filter, first.id, wanted.limit + 1)
+  count = wanted.limit + 1
+  found = match filter.sightings() {
+    some(matching) => history.newest_about(matching, filter.kind(), first.id, count)
+    none => history.newest(filter.kind(), first.id, count)
+  }
+
   rows = decision_records().where("id = any(array(select id from {found} found))")
   tx.page<DecisionRecord>(rows, "id desc", wanted)
 }
 
-type IndexOrder {}
-
-// Finds the `count` newest decisions that match, among those up to `max_id`.
-//
-// Given a plain `=` and `order by id`, Postgres walks back through the whole lab's history, hoping
-// to meet enough matches soon. So each search asks for the order of its own index, and compares by
-// `any`, since `=` would let Postgres drop that column from the order.
-fn newest_matches(filter: Filter, max_id: Int, count: Int) -> sql.Rows<DecisionId> {
-  var decisions = access.decisions().where("id <= {max_id}")
-  var order: sql.Fragment<IndexOrder> = "id desc"
-
-  // A block only denies. Told both, Postgres expects few matches, and sorts all of the block's.
-  is_implied = filter.status == some(:denied) and filter.block_id is not none
-  if filter.status is some(status) and not is_implied {
-    decisions = decisions.where("status = any(array[{status}::status])")
-    order = "status desc, id desc"
+// A rule only admits, a block only denies, and no decision names both. So any mix of these filters
+// comes to one kind of decision. Postgres can't tell that. Given two of them, it would expect few
+// matches, and sort all of a block's.
+fn Filter.kind(self) -> history.Kind {
+  match (@rule_id, @block_id, @status) {
+    (none, none, none) => :all_kinds
+    (none, none, some(status)) => :with_status(status)
+    (some(id), none, none | some(:admitted)) => :by_rule(id)
+    (none, some(id), none | some(:denied)) => :by_block(id)
+    else => :impossible
   }
-
-  if filter.rule_id is some(id) {
-    decisions = decisions.where("rule_id = any(array[{id}])")
-    order = "rule_id desc, id desc"
-  }
-
-  if filter.block_id is some(id) {
-    decisions = decisions.where("block_id = any(array[{id}])")
-    order = "block_id desc, id desc"
-  }
-
-  matching =
-    filter.sightings() else return "select id from {decisions} order by {order} limit {count}"
-
-  // Postgres takes every sighting to be average. A limit that it can't see makes it plan to stop
-  // early, where it would otherwise sort all of a busy one's decisions.
-  """
-    select newest.id from {matching}, lateral (
-      select id from {decisions} where sighting_id = any(array[sighting.id])
-      order by sighting_id desc, id desc limit (select {count}::bigint)) newest
-    order by newest.id desc limit {count}
-    """
 }
 
 // This is none if the filter lets every sighting through.

@@ -128,3 +128,28 @@ test "a search by block combines with the other filters" {
     expect not bench.olga.get("/decisions/2").body.contains("block")
   })
 }
+
+test "any mix of a rule, a block and a status finds the decisions that each of them finds" {
+  set_time_limit(2m)
+  device = each("", "serial=S1")
+  with_lab(bench => {
+    _ = bench.allow("trusted", "storage")
+    for serial in ["S1", "S2"] { _ = plug_in(bench.agent, "front", serial: serial) }
+    for action in ["approve", "deny"] {
+      _ = bench.olga.post("/queue/{plug_in(bench.agent, action).int_at("id")}/{action}", "")
+    }
+
+    _ = bench.olga.post("/blocks", block_json("S1"))
+
+    for rule in ["", "rule_id=1"] {
+      for block in ["", "block_id=1"] {
+        for status in ["", "status=admitted", "status=denied", "status=waiting"] {
+          filters = [rule, block, status, device].filter(one => not one.is_empty())
+          found_by_each = filters.map(one => ids_in_pages(bench.olga, one, 100))
+          expect ids_in_pages(bench.olga, filters.join("&"), 100)
+            == ids_in_pages(bench.olga, "", 100).filter(id => found_by_each.all(ids => ids.has(id)))
+        }
+      }
+    }
+  })
+}

@@ -3,6 +3,7 @@ import server/db { Tx }
 import server/row
 import ./access { Sightings, Writable }
 import ./grounds { NewDecision, read_grounds }
+import ./history
 import ./sightings { Sighting, Standing, standings }
 
 // Decides about one of `sightings` by what's in force now, and makes that its standing decision.
@@ -58,12 +59,10 @@ fn save(edit tx: Tx, sightings: Writable<Sightings>, decided: [NewDecision]) {
       {decided.map(one => one.port_trust.trust_set_by)}::text[])
     """)
 
-  // The `any` and the order keep Postgres to the index, as in audit.newest_matches.
   tx.must_change("""
     update {sightings} set (decision_id, status) = (
       select decision.id, decision.status from {access.decisions()}
-      where decision.sighting_id = any(array[sighting.id])
-      order by decision.sighting_id desc, decision.id desc limit 1)
+      where {history.of_sighting_newest_first} limit 1)
     where id in ({ids})
     """)
 }

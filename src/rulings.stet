@@ -12,6 +12,7 @@ import ./access { Auditor, Operator }
 import ./accounts
 import ./admission { Device, Verdict }
 import ./decisions
+import ./history
 import ./lists { Paging }
 import ./sightings { Sighting, Standing }
 import ./turns
@@ -126,12 +127,7 @@ fn is_stale(edit tx: Tx, sighting_id: Int, decision_id: Int) -> Bool {
     "select id from {access.decisions()} where id = {decision_id} and sighting_id = {sighting_id}"
   )
 
-  // The `any` and the order keep Postgres to the index, as in audit.newest_matches.
-  last_ruled = tx.one<Int>("""
-    select id from {access.decisions()}
-    where sighting_id = any(array[{sighting_id}]) and coalesce(ruling_id, outranked_ruling_id) is not null
-    order by sighting_id desc, id desc limit 1
-    """)
+  last_ruled = tx.one<Int>("select id from {history.last_ruled(sighting_id)} ruled")
   named is none or (last_ruled is some(id) and id >= decision_id)
 }
 
