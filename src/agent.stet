@@ -33,24 +33,27 @@ fn identify(caller: SignedIn<Text>) -> Identity {
 
 // Every report is kept for good, so this bounds what one workstation can make the server store.
 // A revocation may go past it, but there's at most one of those for each admission.
-const reports = rate.Rate { name: "reports", n: 3600, per: 1h, burst: 600 }
+const allowance = rate.Rate { name: "reports", n: 3600, per: 1h, burst: 600 }
 
 // An agent sends the same `report_id` with each try. A null is refused, since an agent that sends
 // one has lost the id that it meant to send.
 data Report { port: Name, device: Device, report_id: Name? = none }
 Report is Json { null_is_none = false }
 
+// A transaction may be run again, so it can't ask the rate limiter for the 429 and its Retry-After.
+// It fails with this, and `report` asks once it has ended.
 data OverAllowance {}
 
-// Each report but a retry is decided afresh, which is how an admission ends once its rule has gone.
+// Each report but a retry is dated and decided afresh, which is how an admission ends once its rule
+// has gone.
 fn report(caller: SignedIn<Text>, sent: Report) -> Standing {
   claim if succeeds {
-    last save_sighting(_, _, sent) returned sighting and match sent.report_id {
-      none => decisions.decide_again(_, _, sighting) returned result
-      some(id) => (save_id(_, _, sighting, id) returned true
-          and decisions.decide_again(_, _, sighting) returned result)
-        or (save_id(_, _, sighting, id) returned false
-          and retries.tell_again(_, _, sighting) returned result)
+    last add_or_lock_sighting(_, _, sent) returned arrival and match sent.report_id {
+      none => decisions.decide_again(_, _, arrival.sighting) returned result
+      some(id) => (retries.recognize(_, _, arrival.sighting, id) returned :first_try
+          and decisions.decide_again(_, _, arrival.sighting) returned result)
+        or (retries.recognize(_, _, arrival.sighting, id) returned :retry
+          and retries.tell_again(_, _, arrival.sighting) returned result)
     }
   }
 
@@ -59,49 +62,38 @@ fn report(caller: SignedIn<Text>, sent: Report) -> Standing {
 
   agent = access.agent(caller)
   key = "{agent.workstation_id}"
-  is_within_allowance = rate.spend(reports, key, 1)
+  is_within_allowance = rate.spend(allowance, key, 1)
   turns.transaction(tx => {
     if not is_within_allowance and not ends_admission(edit tx, agent, sent) {
       fail OverAllowance {}
     }
 
-    sighting = save_sighting(edit tx, agent, sent)
-    if sent.report_id is some(id) and not save_id(edit tx, agent, sighting, id) {
+    Arrival { sighting, arrived_at } = add_or_lock_sighting(edit tx, agent, sent)
+    if sent.report_id is some(id) and retries.recognize(edit tx, agent, sighting, id) == :retry {
       retries.tell_again(edit tx, agent.sightings(), sighting)
     } else {
-      decisions.decide_again(edit tx, agent.sightings(), sighting)
+      decisions.decide_again(edit tx, agent.sightings(), sighting, reported_at: arrived_at)
     }
   }) catch OverAllowance(_) {
-    fail rate.over_limit_error(reports, key)
+    fail rate.over_limit_error(allowance, key)
   }
 }
 
-// Adds or locks the report's sighting. A report with an id may be a retry, so it isn't dated yet.
+// `arrived_at` is when the report got hold of its sighting, by the database's clock.
+data Arrival is sql.Row { sighting: Sighting, arrived_at: Moment }
+
+// Adds the report's sighting, or locks it with an update that changes nothing.
 // Retries come this way too, since a plain `select` can read every sighting of the model.
-fn save_sighting(edit tx: Tx, agent: Agent, sent: Report) -> Sighting {
+fn add_or_lock_sighting(edit tx: Tx, agent: Agent, sent: Report) -> Arrival {
   device = sent.device
-  row.required(tx.execute_one<Sighting>("""
+  row.required(tx.execute_one<Arrival>("""
     insert into {agent.sightings()} (workstation_id, port, class, vendor, model, serial)
     values ({agent.workstation_id}, {sent.port},
       {device.class}, {device.vendor}, {device.model}, {device.serial})
     on conflict (workstation_id, port, class, vendor, model, serial)
-    do update set reported_at =
-      case when {sent.report_id is none} then clock_timestamp() else sighting.reported_at end
-    returning *
+    do update set reported_at = sighting.reported_at
+    returning *, clock_timestamp() as arrived_at
     """))
-}
-
-// Saves the id and dates the report. For a retry it does neither, and returns false.
-fn save_id(edit tx: Tx, agent: Agent, sighting: Sighting, id: Name) -> Bool {
-  _ = tx.execute_one<Int>("""
-    insert into {agent.reports().under_parent(sighting.id)} (report_id) values ({id})
-    on conflict (sighting_id, report_id) do nothing returning sighting_id
-    """)
-    else return false
-  tx.must_change(
-    "update {agent.sightings()} set reported_at = clock_timestamp() where id = {sighting.id}"
-  )
-  true
 }
 
 // This only reads, so that a flood of refused reports locks no row and uses up no ids.

@@ -7,12 +7,18 @@ import ./history
 import ./sightings { Sighting, Standing, standings }
 
 // Decides about one of `sightings` by what's in force now, and makes that its standing decision.
-pub fn decide_again(edit tx: Tx, sightings: Writable<Sightings>, sighting: Sighting) -> Standing {
+// If it's for a new report, `reported_at` is saved too. A statement of its own would slow reports.
+pub fn decide_again(
+  edit tx: Tx,
+  sightings: Writable<Sightings>,
+  sighting: Sighting,
+  reported_at: Moment? = none,
+) -> Standing {
   claim if succeeds {
     last decide_batch(_, _, batch) returned _ and batch == [sighting]
   }
 
-  decide_batch(edit tx, sightings, [sighting])
+  decide_batch(edit tx, sightings, [sighting], reported_at)
   row.required(tx.find<Standing>(standings(sightings.read_only()), sighting.id))
 }
 
@@ -23,12 +29,17 @@ const batch_size = 250
 pub fn decide_all_again(edit tx: Tx, sightings: Writable<Sightings>, ids: [Int]) {
   for batch_ids in ids.chunks(batch_size) {
     batch = tx.all<Sighting>("select * from {sightings} where id in ({batch_ids}) order by id")
-    decide_batch(edit tx, sightings, batch)
+    decide_batch(edit tx, sightings, batch, reported_at: none)
   }
 }
 
 // This takes the same few statements, however many sightings there are.
-fn decide_batch(edit tx: Tx, sightings: Writable<Sightings>, batch: [Sighting]) {
+fn decide_batch(
+  edit tx: Tx,
+  sightings: Writable<Sightings>,
+  batch: [Sighting],
+  reported_at: Moment?,
+) {
   // Each is decided by what this call has just read, and no call succeeds without saving them.
   claim before save(_, _, decided) {
     last read_grounds(_, asked) returned grounds
@@ -40,10 +51,10 @@ fn decide_batch(edit tx: Tx, sightings: Writable<Sightings>, batch: [Sighting]) 
   claim if succeeds { save returned _ }
 
   grounds = read_grounds(edit tx, batch)
-  save(edit tx, sightings, batch.map(sighting => grounds.decide(sighting)))
+  save(edit tx, sightings, batch.map(sighting => grounds.decide(sighting)), reported_at)
 }
 
-fn save(edit tx: Tx, sightings: Writable<Sightings>, decided: [NewDecision]) {
+fn save(edit tx: Tx, sightings: Writable<Sightings>, decided: [NewDecision], reported_at: Moment?) {
   ids = decided.map(one => one.sighting_id)
   tx.execute("""
     insert into {access.decisions_to_add()}
@@ -60,7 +71,8 @@ fn save(edit tx: Tx, sightings: Writable<Sightings>, decided: [NewDecision]) {
     """)
 
   tx.must_change("""
-    update {sightings} set (decision_id, status) = (
+    update {sightings}
+    set reported_at = coalesce({reported_at}, reported_at), (decision_id, status) = (
       select decision.id, decision.status from {access.decisions()}
       where {history.of_sighting_newest_first} limit 1)
     where id in ({ids})

@@ -1,10 +1,22 @@
 // A retry is a report that has the same sighting and `report_id` as an earlier one.
 import server/db { Tx }
 import server/row
-import ./access { Sightings, Writable }
+import ./access { Agent, Sightings, Writable }
+import ./admission { Name }
 import ./decisions { decide_again }
 import ./grounds { Grounds, read_grounds }
 import ./sightings { Sighting, Standing, standings }
+
+pub type Attempt = first_try | retry
+
+// Says whether a report with this id is a retry. If it isn't, its id is saved, so that the next is.
+pub fn recognize(edit tx: Tx, agent: Agent, sighting: Sighting, report_id: Name) -> Attempt {
+  saved = tx.execute_one<Int>("""
+    insert into {agent.reports().under_parent(sighting.id)} (report_id) values ({report_id})
+    on conflict (sighting_id, report_id) do nothing returning sighting_id
+    """)
+  if saved is none { :retry } else { :first_try }
+}
 
 // Answers a retry with the sighting's standing decision, since an earlier one may have been
 // overturned. It only makes a new one in place of an admission whose grounds have gone.
