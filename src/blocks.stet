@@ -5,6 +5,7 @@ import json { Json }
 import sql { Row }
 import server/db { Page, Tx }
 import server/http { Created }
+import server/marks
 import server/row
 import server/verbs { Verbs }
 import ./access { Admin, Auditor, Operator }
@@ -67,8 +68,7 @@ NewBlock is Json { null_is_none = false }
 data Added is Json { block: Flat<BlockRecord>, revoked: Int }
 
 fn add_block(operator: Operator, new: NewBlock) -> Created<Added> {
-  turns.run(() => db.read_committed(tx => {
-    pause_decisions(edit tx)
+  with_decisions_paused(tx => {
     block = tx.execute_one<Block>("""
       insert into {operator.blocks()} (vendor, model, serial, reason, made_by)
       values ({new.vendor}, {new.model}, {new.serial}, {new.reason}, {operator.caller.id})
@@ -82,14 +82,13 @@ fn add_block(operator: Operator, new: NewBlock) -> Created<Added> {
       block: Flat(row.required(tx.find<BlockRecord>(records(), block.id))),
       revoked: hit.admitted,
     })
-  }))
+  })
 }
 
 data Lifting is Json { reason: Reason }
 
 fn lift(admin: Admin, id: Int, lifting: Lifting) -> BlockRecord {
-  turns.run(() => db.read_committed(tx => {
-    pause_decisions(edit tx)
+  with_decisions_paused(tx => {
     block = error.found(tx.find<Block>(access.blocks(), id))
     _ = tx.execute_one<Int>("""
       update {admin.blocks()}
@@ -101,16 +100,23 @@ fn lift(admin: Admin, id: Int, lifting: Lifting) -> BlockRecord {
     freed = covered_sightings(edit tx, block, blocked_by: id)
     decisions.decide_all_again(edit tx, admin.sightings(), freed.ids)
     row.required(tx.find<BlockRecord>(records(), id))
+  })
+}
+
+// Runs the transaction that makes or lifts a block.
+//
+// A serializable one that decides thousands of sightings would lose to any report that's saved
+// meanwhile. So this is at read committed, and a lock keeps what it reads true. A report that it
+// held up can't see the change, but the database's rules have that one run again.
+fn with_decisions_paused<R>(change: marks.Change<Tx, R>) -> R {
+  turns.run(() => db.read_committed(tx => {
+    pause_decisions(edit tx)
+    change(edit tx)
   }))
 }
 
 // Waits for whoever is changing a sighting, a rule or a port, and holds up the rest until the
 // commit. Reads go on.
-//
-// A serializable transaction that decides thousands of sightings would lose to any report that's
-// saved meanwhile. So blocks are made and lifted at read committed, and this lock keeps what they
-// read true. A report that it held up can't see the change, but the database's rules have that
-// one run again.
 fn pause_decisions(edit tx: Tx) {
   tx.execute("lock table sighting, rule, port in exclusive mode")
 }
