@@ -1,4 +1,43 @@
 // The tables, and how people's accounts are kept.
+//
+// The steps below are a history, in which some undo others. This is what they come to today. Under
+// each table are its rules in force, and a test compares their names with the database's. The
+// library keeps accounts, sessions and keys in tables of its own, whose names begin with st_.
+//
+// `workstation` has a unique name.
+//
+// `port` has a rated port's trust level, and who last set it. An unrated port has no row.
+//
+// `rule` is a class on one level's allowlist. A level has at most one in force for each class.
+// - rule_is_only_removed: it can be marked as removed, once, and not otherwise changed.
+//
+// `sighting` is one device on one port, with its standing decision and that decision's status.
+// - sighting_keeps_its_identity: its workstation, port and device never change.
+// - sighting_never_goes_back: its standing decision is never replaced by an older one.
+//
+// `report` has each `report_id` that a sighting has been reported with, once.
+//
+// `ruling` is an approval or a denial of a sighting, which has at most one in force.
+// - approval_needs_a_serial: a device that has no serial can only be denied.
+// - ruling_is_only_withdrawn: it can be marked as withdrawn, once, and not otherwise changed.
+// - ruling_is_recorded_at_once: it's in force exactly while its sighting's latest decision names it
+//   or records it as outranked.
+//
+// `block` shuts out a serial or a whole model. At most one is in force for each.
+// - block_is_only_lifted: it can be marked as lifted, once, and not otherwise changed.
+// - block_is_never_deleted
+// - block_takes_effect_at_once: a new one leaves every sighting that it covers denied.
+//
+// `decision` is about one sighting. A waiting one names nothing, and any other names exactly one
+// rule, ruling of that sighting, or block. One that names a block is a denial, and only such a
+// decision records a ruling as outranked.
+// - decision_has_its_ports_trust: a new one has its port's level.
+// - decision_has_a_rule_in_force: a new one that names a rule admits, and that rule is in force
+//   for its class and level.
+// - decision_stands_and_follows_its_basis: a new one becomes its sighting's standing decision. It
+//   names the oldest block in force that covers the device, or else follows any ruling in force.
+// - decision_is_never_changed
+// - decision_is_never_deleted
 import server/api_keys_sql
 import server/db
 import server/db_rules
@@ -13,7 +52,7 @@ pub const accounts: members_sql.Accounts = members_sql.Accounts {
 pub type Migrations {}
 
 // At startup the server runs any of these that it hasn't run before. To change a table, add a step
-// at the end, and never edit one that has run.
+// at the end, and never edit one that has run. Then bring the summary above up to date.
 pub Migrations is db.Schema {
   steps = [
     db.app_id("3cb0e9fa97d15fd3"),
@@ -77,6 +116,7 @@ pub Migrations is db.Schema {
         create index sighting_by_workstation on sighting (workstation_id, id)
         """,
     ),
+    // add_decision_block adds two columns to this, and replaces names_one_basis.
     db.step(
       "create_decision",
       """
@@ -141,6 +181,7 @@ pub Migrations is db.Schema {
         create index sighting_waiting on sighting (id) where status = 'waiting'
         """,
     ),
+    // Dropped below. decision_stands_and_follows_its_basis does its job today.
     db_rules.on_insert(
       "decision_has_a_ruling_in_force",
       "decision",
@@ -176,14 +217,14 @@ pub Migrations is db.Schema {
         """,
     ),
     // Agents are told a sighting's standing decision, and an older one's rule or approval may have
-    // gone. This rule and the next keep it the latest.
+    // gone. This rule and decision_stands_and_follows_its_basis keep it the latest.
     db_rules.on_update(
       "sighting_never_goes_back",
       "sighting",
       "(old.decision_id is null or new.decision_id >= old.decision_id)",
     ),
-    // A new decision stands, and names its sighting's ruling if one is in force. So no rule can
-    // admit a device that's denied. It's one rule, since each that reads a table slows a report.
+    // Dropped below, since it knew nothing of blocks. decision_stands_and_follows_its_basis does
+    // its job today.
     db_rules.on_insert(
       "decision_stands_and_follows_its_ruling",
       "decision",
@@ -196,9 +237,9 @@ pub Migrations is db.Schema {
             and (ruling.id is null or (ruling.verdict = 'approved') = (new.status = 'admitted')))
         """,
     ),
-    // The rule above asks for all that this one did.
     db_rules.drop("decision_has_a_ruling_in_force"),
-    // A ruling is in force exactly while its sighting's latest decision names it.
+    // Dropped below, since a ruling stays in force beneath a block. ruling_is_recorded_at_once does
+    // its job today.
     db_rules.always(
       "ruling_takes_effect_at_once",
       "ruling",
@@ -209,8 +250,9 @@ pub Migrations is db.Schema {
         """,
     ),
     // Date every record by clock_timestamp(). now() is when its transaction began, which can be
-    // before a change that it goes on to read. The rules above make a decision take turns with any
-    // change that it depends on, so these times have the order in which things took effect.
+    // before a change that it goes on to read. The rules on decision make a decision take turns
+    // with any change that it depends on, so these times have the order in which things took
+    // effect.
     db.step(
       "date_rule_when_written",
       "alter table rule alter added_at set default clock_timestamp()",
@@ -231,6 +273,7 @@ pub Migrations is db.Schema {
       "index_decision_by_status",
       "create index concurrently if not exists decision_by_status on decision (status, id)",
     ),
+    // Dropped below. The index decision_under_ruling does its job today.
     db.step(
       "index_decision_with_ruling",
       """
@@ -310,7 +353,9 @@ pub Migrations is db.Schema {
         """,
     ),
     // A new decision stands, and names the oldest block that covers its device. It follows its
-    // sighting's ruling if there's no block, and otherwise records that as outranked.
+    // sighting's ruling if there's no block, and otherwise records that as outranked. So no rule
+    // can admit a device that's denied. It's one rule, since each that reads a table slows a
+    // report.
     db_rules.on_insert(
       "decision_stands_and_follows_its_basis",
       "decision",

@@ -70,6 +70,23 @@ fn record(sighting_id: Int, trust: Str, status: Str, rule_id: Int?, ruling_id: I
   ])
 }
 
+const source: [u8] = embed "database.stet"
+
+test "the summary in database.stet names just the rules that are in force" {
+  summarized = source.utf8_lossy().lines().filter_map(line => {
+    line.strip_prefix("// - ").map(entry => "{entry.cut(':').0}")
+  })
+
+  with_lab(_ => {
+    // The library gives each rule some numbered triggers.
+    in_force = test_db.rows("""
+      select distinct substring(tgname from '^st_rule_(.*)_[0-9]+$') from pg_trigger
+      where not tgisinternal
+      """)
+    expect Set.of(in_force.filter_map(row => row[0])) == Set.of(summarized)
+  })
+}
+
 test "an admission is saved only with one rule or approval that covers it" {
   with_history(() => {
     expect record(1, "trusted", "admitted", 1, none) == "saved"
