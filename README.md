@@ -83,10 +83,11 @@ People send their session's token, and agents their key, as a bearer token. The 
 | | `POST /accounts` | It takes `name`, `password` and `role`. |
 | | `PUT /accounts/:id/role`, `POST /accounts/:id/disable`, `/accounts/:id/enable` | The first takes `role`. |
 
-**Lists.** A list comes as `items`, 100 at a time unless `limit` asks for 1 to 99. Pass a page's `next`
-as `after` for the rest. The lists of accounts and keys come whole, and take no `limit` or `after`.
-Every list gives 400 for a parameter that it doesn't take, even an empty one, and names that in
-`field`. `serial=` finds the devices that have no serial, and any other empty filter filters nothing.
+**Lists.** A list comes in pages of `items`. `limit` sets their size, from 1 to 100, and is 100 by
+default. Pass a page's `next` as `after` for the rest. The lists of accounts and keys come whole, and
+take no `limit` or `after`. Every list gives 400 for a parameter that it doesn't take, even an empty
+one, and names that in `field`. `serial=` finds the devices that have no serial, and any other empty
+filter filters nothing.
 
 **Approving and denying.** Send the `decision_id` that the queue showed, so that a request which is
 sent again can't undo a withdrawal. It goes in the body. Routes that aren't lists ignore their query,

@@ -1,4 +1,4 @@
-// Compares the whole server with a plain model. That's written from SPEC.md and NOTES.md, in a
+// Compares the whole server with a plain model. That's written from the project's documents, in a
 // world so small that steps often meet, and it shares no code or types with the server.
 import json { Json }
 import server/scenarios { Reply, TestClient, kill, start }
