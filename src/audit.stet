@@ -7,7 +7,6 @@ import server/http
 import server/row
 import server/verbs { Verbs }
 import ./access { Auditor }
-import ./accounts
 import ./admission { Device, Status, Trust }
 import ./allowlists { RuleRecord }
 import ./blocks { BlockRecord }

@@ -10,7 +10,7 @@ import ./admission { Status }
 
 pub data DecisionId is Row { id: Int }
 
-// Which decisions a search wants. Each kind has an index of its own.
+// Which decisions a search wants. `impossible` is for filters that rule each other out.
 pub type Kind = all_kinds | with_status(Status) | by_rule(Int) | by_block(Int) | impossible
 
 fn Kind.up_to(self, max_id: Int) -> sql.Rows<Decisions> {
