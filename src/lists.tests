@@ -70,6 +70,7 @@ test "no list ignores a filter that has a value, or an empty serial" (odd: Value
     _ = plug_in(bench.agent, "back")
     _ = send_report(bench.other_agent, "back", device_json(vendor: 1, model: 1, serial: ""))
     _ = bench.olga.post("/queue/{plug_in(bench.other_agent, "side").int_at("id")}/deny", "")
+    _ = bench.root.post("/queue/{plug_in(bench.agent, "side").int_at("id")}/deny", "")
 
     for listing in Listing.all {
       everything = listing.get(bench, [])
@@ -81,7 +82,7 @@ test "no list ignores a filter that has a value, or an empty serial" (odd: Value
 
       for name in listing.filters.words() {
         expect (listing.get(bench, [(name, "")]).body == everything.body) == (name != "serial")
-        for value in [odd[..], " ", "null", "0", "1", "waiting"] {
+        for value in [odd[..], " ", "null", "0", "1", "waiting", "olga"] {
           expect listing.get(bench, [(name, value)]).body != everything.body
         }
       }
