@@ -135,7 +135,7 @@ test "an account takes just the names that a port does, apart from . and .." (
   set_time_limit(5m)
   with_lab(bench => {
     for name in Set.of([odd, "{letter}", "x{letter}y"]) {
-      if ["root", "olga", "audrey"].has(name) { continue }
+      if name == "root" or name == "olga" { continue }
       is_valid = plug_in(bench.agent, name).status() == 200 and name != "." and name != ".."
       reply = try_adding(bench.root, name)
       expect reply.status() == if is_valid { 201 } else { 400 }

@@ -11,21 +11,22 @@ with scenarios
 
 test "a report is admitted by the allowlist of its port's level, and otherwise waits" {
   with_lab(bench => {
-    rule_id = bench.allow("trusted", "storage")
+    bench.allow("trusted", "storage")
+    rule_id = bench.newest_rule_id("trusted")
     admitted = plug_in(bench.agent, "front")
     expect admitted.text_at("status") == "admitted" and admitted.int_at("rule_id") == rule_id
     expect plug_in(bench.agent, "front", "camera").text_at("status") == "waiting"
 
     unrated = plug_in(bench.agent, "back")
     expect unrated.text_at("status") == "waiting" and unrated.text_at("trust") == "untrusted"
-    _ = bench.allow("untrusted", "storage")
+    bench.allow("untrusted", "storage")
     expect plug_in(bench.agent, "back").text_at("status") == "admitted"
   })
 }
 
 test "removing a class or lowering a port's trust revokes at the next report" {
   with_lab(bench => {
-    _ = bench.allow("trusted", "storage")
+    bench.allow("trusted", "storage")
     id = plug_in(bench.agent, "front").int_at("id")
     if each(true, false) {
       expect bench.root.delete("/allowlists/trusted/storage").status() == 204
@@ -43,7 +44,7 @@ test "removing a class or lowering a port's trust revokes at the next report" {
 test "an idempotency key doesn't bring back an admission" {
   with_lab(bench => {
     agent = bench.agent.with_header("idempotency-key", "same")
-    _ = bench.allow("trusted", "storage")
+    bench.allow("trusted", "storage")
     expect plug_in(agent, "front").text_at("status") == "admitted"
     _ = bench.root.delete("/allowlists/trusted/storage")
     expect plug_in(agent, "front").text_at("status") == "waiting"
@@ -52,11 +53,12 @@ test "an idempotency key doesn't bring back an admission" {
 
 test "an agent has neither the trust nor the sightings of another workstation" {
   with_lab(bench => {
-    _ = bench.allow("trusted", "storage")
+    other_agent = bench.add_other_agent()
+    bench.allow("trusted", "storage")
     id = plug_in(bench.agent, "front").int_at("id")
-    expect polled(bench.other_agent, id).status() == 404
-    expect bench.other_agent.get("/agent/sightings").int_at("items.size") == 0
-    expect plug_in(bench.other_agent, "front").text_at("status") == "waiting"
+    expect polled(other_agent, id).status() == 404
+    expect other_agent.get("/agent/sightings").int_at("items.size") == 0
+    expect plug_in(other_agent, "front").text_at("status") == "waiting"
     expect bench.agent.get("/agent/sightings").int_at("items.size") == 1
   })
 }
@@ -121,10 +123,11 @@ test "reports of one device that come at once make one sighting" {
 test "a workstation that floods the server is slowed, and no other is" {
   set_time_limit(2m)
   with_lab(bench => {
+    other_agent = bench.add_other_agent()
     statuses = List.filled_by(700, _ => plug_in(bench.agent, "front").status())
     expect statuses[..600].all(status => status == 200) and statuses.has(429)
     expect test_db.rows("select id from decision").size == statuses.count(status => status == 200)
-    expect plug_in(bench.other_agent, "front").status() == 200
+    expect plug_in(other_agent, "front").status() == 200
     expect bench.agent.get("/agent/sightings").status() == 200
   })
 }
@@ -133,7 +136,7 @@ test "removing a class revokes at the next report, even with no allowance left" 
   set_time_limit(2m)
   with_lab(bench => {
     bench.rate_port("front", "untrusted")
-    for class in ["storage", "keyboard"] { _ = bench.allow("untrusted", class) }
+    for class in ["storage", "keyboard"] { bench.allow("untrusted", class) }
     id = plug_in(bench.agent, "front").int_at("id")
     expect polled(bench.agent, id).text_at("status") == "admitted"
     expect plug_in(bench.agent, "back", "keyboard").text_at("status") == "admitted"
@@ -156,7 +159,7 @@ test "removing a class revokes at the next report, even with no allowance left" 
 test "lowering a port's trust revokes on that port alone, even with no allowance left" {
   set_time_limit(2m)
   with_lab(bench => {
-    _ = bench.allow("trusted", "storage")
+    bench.allow("trusted", "storage")
     bench.rate_port("side", "trusted")
     expect plug_in(bench.agent, "front").text_at("status") == "admitted"
     side_id = plug_in(bench.agent, "side").int_at("id")
@@ -204,7 +207,7 @@ fn act_out(benches: [Lab], name: Str, past: Past, change: Change, report_id: Str
 test "with no allowance left, a report is decided exactly if that ends an admission" {
   set_time_limit(5m)
   with_lab(busy => {
-    idle = Lab { ..copy busy, workstation_id: busy.other_id, agent: busy.other_agent }
+    idle = Lab { ..copy busy, workstation_id: 2, agent: busy.add_other_agent() }
     var revoked = List<Text>()
     for past in Past.all {
       for change in Change.all {
@@ -234,7 +237,7 @@ test "with no allowance left, a report is decided exactly if that ends an admiss
 test "of revoking reports that come at once with no allowance left, just one is saved" {
   set_time_limit(5m)
   with_lab(bench => {
-    _ = bench.allow("trusted", "storage")
+    bench.allow("trusted", "storage")
     serials = List.filled_by(5, i => "D{i}")
     for serial in serials { _ = plug_in(bench.agent, "front", serial: serial) }
     _ = bench.root.delete("/allowlists/trusted/storage")
@@ -252,9 +255,10 @@ test "of revoking reports that come at once with no allowance left, just one is 
 test "a revocation that's due lets no other device's report past the allowance" {
   set_time_limit(2m)
   with_lab(bench => {
-    _ = bench.allow("untrusted", "storage")
+    other_agent = bench.add_other_agent()
+    bench.allow("untrusted", "storage")
     _ = plug_in(bench.agent, "side")
-    _ = plug_in(bench.other_agent, "rear")
+    _ = plug_in(other_agent, "rear")
     _ = bench.root.delete("/allowlists/untrusted/storage")
 
     use_up_allowance(bench.agent)
@@ -274,7 +278,8 @@ test "a revocation that's due lets no other device's report past the allowance" 
 
 test "a rule admits a keyboard that has no serial" {
   with_lab(bench => {
-    rule_id = bench.allow("untrusted", "keyboard")
+    bench.allow("untrusted", "keyboard")
+    rule_id = bench.newest_rule_id("untrusted")
     keyboard = device_json("keyboard", vendor: 1, model: 2, serial: "")
     first = send_report(bench.agent, "back", keyboard)
     expect first.status() == 200 and first.json_at("device") == keyboard
@@ -294,7 +299,7 @@ test "a rule admits a keyboard that has no serial" {
 
 test "an admission that isn't reported again doesn't expire" {
   with_lab(bench => {
-    _ = bench.allow("trusted", "storage")
+    bench.allow("trusted", "storage")
     id = plug_in(bench.agent, "front").int_at("id")
     _ = bench.root.delete("/allowlists/trusted/storage")
     _ = plug_in(bench.agent, "front", serial: "S2")
@@ -307,7 +312,7 @@ test "an admission that isn't reported again doesn't expire" {
 
 test "a retry gets the first reply and saves nothing, and any other report adds a decision" {
   with_lab(bench => {
-    _ = bench.allow("untrusted", "storage")
+    bench.allow("untrusted", "storage")
     first = plug_in(bench.agent, "back", report_id: "r1")
     expect first.status() == 200 and first.text_at("status") == "admitted"
     expect polled(bench.agent, first.int_at("id")).body == first.body
@@ -372,10 +377,11 @@ test "a retry may come by another key, after a restart and years later" {
 
 test "a report isn't a retry of one from another workstation, or about another port or device" {
   with_lab(bench => {
+    other_agent = bench.add_other_agent()
     sent: List<(TestClient, Str, Text)> = [
       (bench.agent, "front", device_json()),
       (bench.agent, "back", device_json()),
-      (bench.other_agent, "front", device_json()),
+      (other_agent, "front", device_json()),
       (bench.agent, "front", device_json(serial: "S2")),
       (bench.agent, "front", device_json(serial: "s1")),
       (bench.agent, "front", device_json(serial: "")),
@@ -437,7 +443,7 @@ test "a retry is told a later decision, and never one that has been overturned" 
     (true, "/blocks", block_json("S1"), "denied"),
   )
   with_lab(bench => {
-    if is_allowed { _ = bench.allow("trusted", "storage") }
+    if is_allowed { bench.allow("trusted", "storage") }
     first = plug_in(bench.agent, "front", report_id: "r1")
     _ = bench.olga.post(path, body)
 
@@ -480,7 +486,7 @@ test "a retry is decided only in place of an admission whose grounds have gone" 
 test "removing a class revokes at a retry, even with no allowance left" {
   set_time_limit(2m)
   with_lab(bench => {
-    _ = bench.allow("trusted", "storage")
+    bench.allow("trusted", "storage")
     for serial in ["S1", "S2"] {
       _ = plug_in(bench.agent, "front", serial: serial, report_id: "r1")
     }

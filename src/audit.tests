@@ -6,20 +6,22 @@ with scenarios
 
 test "an admission still names its rule and its port's trust after both have changed" {
   with_lab(bench => {
+    audrey = bench.add_auditor()
     (_, ada) = add_person(bench.root, "ada", "admin")
-    rule_id = bench.allow("trusted", "storage")
+    bench.allow("trusted", "storage")
+    rule_id = bench.newest_rule_id("trusted")
     id = plug_in(bench.agent, "front").int_at("decision_id")
     _ = ada.delete("/allowlists/trusted/storage")
     _ = ada.put("/workstations/{bench.workstation_id}/ports/front", `{"trust":"limited"}`)
     _ = plug_in(bench.agent, "front")
 
-    why = bench.audrey.get("/decisions/{id}")
+    why = audrey.get("/decisions/{id}")
     expect why.text_at("decision.status") == "admitted"
     expect why.text_at("decision.trust") == "trusted"
     expect why.text_at("decision.trust_set_by") == "root"
     expect why.int_at("rule.id") == rule_id and not why.contains("ruling")
     expect why.text_at("rule.added_by") == "root" and why.text_at("rule.removed_by") == "ada"
-    expect bench.audrey.get("/decisions/99").status() == 404
+    expect audrey.get("/decisions/99").status() == 404
   })
 }
 
@@ -39,14 +41,16 @@ test "an admission still names its operator after they and their approval have g
 
 test "decisions are listed newest first, and can be filtered" {
   with_lab(bench => {
-    rule_id = bench.allow("trusted", "storage")
+    other_agent = bench.add_other_agent()
+    bench.allow("trusted", "storage")
+    rule_id = bench.newest_rule_id("trusted")
     first = plug_in(bench.agent, "front")
     _ = plug_in(bench.agent, "back", serial: "S2")
-    _ = plug_in(bench.other_agent, "front")
+    _ = plug_in(other_agent, "front")
     _ = plug_in(bench.agent, "front")
 
     expect ids_in(bench.olga.get("/decisions?serial=S1")) == [4, 3, 1]
-    expect ids_in(bench.olga.get("/decisions?workstation_id={bench.other_id}")) == [3]
+    expect ids_in(bench.olga.get("/decisions?workstation_id=2")) == [3]
     expect ids_in(bench.olga.get("/decisions?sighting_id={first.int_at("id")}")) == [4, 1]
     expect ids_in(bench.olga.get("/decisions?rule_id={rule_id}")) == [4, 1]
     expect ids_in(bench.olga.get("/decisions?status=waiting&serial=S2")) == [2]
@@ -71,14 +75,15 @@ fn ids_in_pages(auditor: TestClient, query: Str, limit: Int) -> List<Int> {
 test "a search's pages have each match once, wherever they break" {
   set_time_limit(2m)
   with_lab(bench => {
+    other_agent = bench.add_other_agent()
     expect ids_in_pages(bench.olga, "", 1).is_empty()
 
-    _ = bench.allow("trusted", "storage")
+    bench.allow("trusted", "storage")
     for _ in 0..2 {
       _ = plug_in(bench.agent, "front")
       _ = plug_in(bench.agent, "front", serial: "S2")
       _ = plug_in(bench.agent, "back")
-      _ = plug_in(bench.other_agent, "front")
+      _ = plug_in(other_agent, "front")
     }
 
     for _ in 0..3 { _ = plug_in(bench.agent, "front") }
@@ -133,7 +138,7 @@ test "any mix of a rule, a block and a status finds the decisions that each of t
   set_time_limit(2m)
   device = each("", "serial=S1")
   with_lab(bench => {
-    _ = bench.allow("trusted", "storage")
+    bench.allow("trusted", "storage")
     for serial in ["S1", "S2"] { _ = plug_in(bench.agent, "front", serial: serial) }
     for action in ["approve", "deny"] {
       _ = bench.olga.post("/queue/{plug_in(bench.agent, action).int_at("id")}/{action}", "")

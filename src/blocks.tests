@@ -34,13 +34,15 @@ fn expect_blocked(told: Reply, block_id: Int) {
 
 test "a block on a serial ends its admissions everywhere, and denies it as any class" {
   with_unrated_lab(bench => {
-    _ = bench.allow("untrusted", "storage")
+    audrey = bench.add_auditor()
+    other_agent = bench.add_other_agent()
+    bench.allow("untrusted", "storage")
     here = plug_in(bench.agent, "front")
-    there = plug_in(bench.other_agent, "front")
+    there = plug_in(other_agent, "front")
     other = plug_in(bench.agent, "back", serial: "S2")
     id = bench.block(block_json("S1"), revoked: 2)
 
-    for (agent, seen) in [(bench.agent, here), (bench.other_agent, there)] {
+    for (agent, seen) in [(bench.agent, here), (other_agent, there)] {
       expect_blocked(polled(agent, seen.int_at("id")), id)
       expect polled(agent, seen.int_at("id")).text_at("reported_at") == seen.text_at("reported_at")
     }
@@ -50,19 +52,19 @@ test "a block on a serial ends its admissions everywhere, and denies it as any c
     for class in ["storage", "keyboard"] { expect_blocked(plug_in(bench.agent, "side", class), id) }
     expect plug_in(bench.agent, "side", serial: "s1").text_at("status") == "admitted"
 
-    decision_ids = ids_in(bench.audrey.get("/decisions?block_id={id}"))
+    decision_ids = ids_in(audrey.get("/decisions?block_id={id}"))
     expect decision_ids.size == 4
     for decision_id in decision_ids {
-      why = bench.audrey.get("/decisions/{decision_id}")
+      why = audrey.get("/decisions/{decision_id}")
       expect why.int_at("decision.block_id") == id and why.int_at("block.id") == id
       expect why.text_at("block.made_by") == "olga" and why.text_at("block.reason") == "malware"
     }
 
-    everywhere = bench.audrey.get("/sightings?vendor=7&model=9&serial=S1")
+    everywhere = audrey.get("/sightings?vendor=7&model=9&serial=S1")
     expect everywhere.int_at("items.size") == 4
     for i in 0..4 { expect everywhere.text_at("items.{i}.status") == "denied" }
 
-    admitted = bench.audrey.get("/sightings?status=admitted")
+    admitted = audrey.get("/sightings?status=admitted")
     expect admitted.int_at("items.size") == 2
     expect admitted.text_at("items.0.device.serial") == "S2"
     expect admitted.text_at("items.1.device.serial") == "s1"
@@ -71,18 +73,20 @@ test "a block on a serial ends its admissions everywhere, and denies it as any c
 
 test "a block on a model outranks rulings and clears the queue, until it's lifted" {
   with_unrated_lab(bench => {
+    audrey = bench.add_auditor()
+    other_agent = bench.add_other_agent()
     approved = bench.rule_on(plug_in(bench.agent, "front"), "approve")
-    denied = bench.rule_on(plug_in(bench.other_agent, "back", serial: "S3"), "deny")
+    denied = bench.rule_on(plug_in(other_agent, "back", serial: "S3"), "deny")
     waiting = plug_in(bench.agent, "back", serial: "S2")
-    bare = plug_in(bench.other_agent, "front", serial: "")
+    bare = plug_in(other_agent, "front", serial: "")
     other_model = send_report(bench.agent, "side", device_json(model: 8))
     id = bench.block(block_json(none), revoked: 1)
 
     for (agent, seen, count) in [
       (bench.agent, approved, 3),
-      (bench.other_agent, denied, 3),
+      (other_agent, denied, 3),
       (bench.agent, waiting, 2),
-      (bench.other_agent, bare, 2),
+      (other_agent, bare, 2),
     ] {
       expect_blocked(polled(agent, seen.int_at("id")), id)
       expect bench.decision_count(about(seen)) == count
@@ -96,7 +100,7 @@ test "a block on a model outranks rulings and clears the queue, until it's lifte
     lifted = lift_block(bench.root, id, "firmware patched")
     for (agent, seen, status) in [
       (bench.agent, approved, "admitted"),
-      (bench.other_agent, denied, "denied"),
+      (other_agent, denied, "denied"),
     ] {
       told = polled(agent, seen.int_at("id"))
       expect told.text_at("status") == status and not told.body.contains("block_id")
@@ -106,9 +110,9 @@ test "a block on a model outranks rulings and clears the queue, until it's lifte
 
     expect ids_in(bench.olga.get("/queue")) == [3, 4, 5]
     expect bench.decision_count(about(other_model)) == 1
-    expect ids_in(bench.audrey.get("/blocks")).is_empty()
+    expect ids_in(audrey.get("/blocks")).is_empty()
 
-    shown = bench.audrey.get("/blocks/{id}")
+    shown = audrey.get("/blocks/{id}")
     expect lifted.status() == 200 and lifted.body == shown.body
     expect shown.text_at("made_by") == "olga" and shown.text_at("reason") == "malware"
     expect shown.text_at("lifted_by") == "root"
@@ -119,7 +123,8 @@ test "a block on a model outranks rulings and clears the queue, until it's lifte
 
 test "a block on the empty serial covers only the units that have none" {
   with_unrated_lab(bench => {
-    _ = bench.allow("untrusted", "keyboard")
+    audrey = bench.add_auditor()
+    bench.allow("untrusted", "keyboard")
     bare = send_report(bench.agent, "front", device_json("keyboard", 1, 2, ""))
     numbered = send_report(bench.agent, "front", device_json("keyboard", 1, 2, "K1"))
     first = bench.block(block_json("", vendor: 1, model: 2), revoked: 1)
@@ -127,7 +132,7 @@ test "a block on the empty serial covers only the units that have none" {
     expect polled(bench.agent, numbered.int_at("id")).text_at("status") == "admitted"
 
     second = bench.block(block_json(none, vendor: 1, model: 2), revoked: 1)
-    listed = bench.audrey.get("/blocks")
+    listed = audrey.get("/blocks")
     expect ids_in(listed) == [first, second]
     expect listed.text_at("items.0.serial") == ""
       and not listed.json_at("items.1").contains("serial")
@@ -135,8 +140,8 @@ test "a block on the empty serial covers only the units that have none" {
       expect_conflict(bench.olga.post("/blocks", block_json(serial, 1, 2)), "already_blocked")
     }
 
-    next = bench.audrey.get("/blocks?limit=1").text_at("next")
-    expect ids_in(bench.audrey.get("/blocks?after={next}")) == [second]
+    next = audrey.get("/blocks?limit=1").text_at("next")
+    expect ids_in(audrey.get("/blocks?after={next}")) == [second]
   })
 }
 
@@ -144,10 +149,11 @@ const bad_reasons: [Str] = [`""`, `" "`, `" \t\n"`, `"a\u0000"`, "null", "1"]
 
 test "a block takes an operator and its lifting an admin, and each a well-formed body" {
   with_unrated_lab(bench => {
+    audrey = bench.add_auditor()
     _ = plug_in(bench.agent, "front")
     before = saved_rows()
     good = `{"vendor":7,"model":9,"serial":"S9","reason":"malware"}`
-    expect bench.audrey.post("/blocks", good).status() == 403
+    expect audrey.post("/blocks", good).status() == 403
     expect bench.agent.post("/blocks", good).status() == 401
     for (part, bad) in [
       (`,"reason":"malware"`, ""),
@@ -198,6 +204,7 @@ test "a block takes an operator and its lifting an admin, and each a well-formed
 
 test "a block is shown as it was made, to people and never to agents" {
   with_unrated_lab(bench => {
+    audrey = bench.add_auditor()
     (serial, reason) = ("é".repeat(255), " {"é".repeat(498)} ")
     made = bench.olga.post("/blocks", block_json(serial, 4_294_967_295, 0, reason))
     fields = json.object()
@@ -210,16 +217,16 @@ test "a block is shown as it was made, to people and never to agents" {
       .put("made_at", made.text_at("made_at"))
       .finish()
     expect made.body == fields.replace("\}", `,"revoked":0}`)
-    expect bench.audrey.get("/blocks/1").body == fields
-    expect bench.audrey.get("/blocks").json_at("items.0") == fields
-    expect bench.audrey.get("/blocks/2").status() == 404
+    expect audrey.get("/blocks/1").body == fields
+    expect audrey.get("/blocks").json_at("items.0") == fields
+    expect audrey.get("/blocks/2").status() == 404
     for path in ["/blocks", "/blocks/1"] { expect bench.agent.get(path).status() == 401 }
   })
 }
 
 test "a block outlasts its maker's account" {
   with_unrated_lab(bench => {
-    _ = bench.allow("untrusted", "storage")
+    bench.allow("untrusted", "storage")
     _ = plug_in(bench.agent, "front")
     id = bench.block(block_json(none), revoked: 1)
     olga_id = bench.root.get("/accounts").text_at("1.id")
@@ -240,7 +247,7 @@ test "a block outlasts its maker's account" {
 
 test "overlapping blocks take over from each other, and lifting goes by today's rules" {
   with_unrated_lab(bench => {
-    _ = bench.allow("untrusted", "storage")
+    bench.allow("untrusted", "storage")
     s1 = plug_in(bench.agent, "front")
     s2 = plug_in(bench.agent, "front", serial: "S2")
     x = bench.block(block_json("S1"), revoked: 1)
@@ -284,7 +291,7 @@ test "a withdrawal during a block makes a request stale, and the block alone doe
 test "a block and its lifting reach a workstation that has no allowance left" {
   set_time_limit(2m)
   with_unrated_lab(bench => {
-    _ = bench.allow("untrusted", "storage")
+    bench.allow("untrusted", "storage")
     admitted = plug_in(bench.agent, "front")
     use_up_allowance(bench.agent, device_json(model: 8))
     id = bench.block(block_json("S1"), revoked: 1)
@@ -316,7 +323,7 @@ fn post_slowly(client: TestClient, path: Str, body: Str, delay: Duration) -> Rep
 
 test "a block that takes the database over a minute is saved" {
   with_unrated_lab(bench => {
-    _ = bench.allow("untrusted", "storage")
+    bench.allow("untrusted", "storage")
     seen = plug_in(bench.agent, "front")
     began = Clock.now()
     reply = post_slowly(bench.olga, "/blocks", block_json(none), 8s)
@@ -328,7 +335,7 @@ test "a block that takes the database over a minute is saved" {
 // Saves what this many reports would, far more quickly. Every third device is a camera, which
 // waits, and the rest are admitted drives. Every fifth has model 8, and every seventh serial S2.
 fn Lab.add_sightings(self, count: Int) {
-  _ = @allow("untrusted", "storage")
+  @allow("untrusted", "storage")
   with db.Pool = db.new_pool(), db.Db = test_db.of_scene() {
     db.transaction(tx => {
       tx.execute("""
@@ -410,6 +417,7 @@ test "a long block or lift is saved whole or not at all, whenever the server is 
   path = if is_lift { "/blocks/1/lift" } else { "/blocks" }
   body: Text = if is_lift { `{"reason":"patched"}` } else { block_json(none) }
   with_unrated_lab(bench => {
+    audrey = bench.add_auditor()
     bench.add_sightings(count)
     if is_lift { _ = bench.olga.post("/blocks", block_json(none)) }
     before = saved_rows()
@@ -432,7 +440,7 @@ test "a long block or lift is saved whole or not at all, whenever the server is 
     }
 
     expect tallies() == expected_tallies(count, is_whole_model: true, is_lifted: is_lift)
-    expect ids_in(bench.audrey.get("/blocks")).is_empty() == is_lift
+    expect ids_in(audrey.get("/blocks")).is_empty() == is_lift
   })
 }
 
@@ -458,7 +466,7 @@ fn HeldUpWrite.is_by_admin(self) -> Bool { self != :report }
 
 // Returns the reply's status.
 fn Lab.send(self, write: HeldUpWrite) -> Int {
-  client = if write.is_by_admin() { @root } else { @other_agent }
+  client = if write.is_by_admin() { @root } else { @agent }
   client.call(write.method, write.path, write.body).status()
 }
 
@@ -489,6 +497,7 @@ test "polls, searches and logins don't wait for a block, however many writes do"
   set_time_limit(5m)
   (write, connections) = (each(HeldUpWrite.all), each(4, 16))
   with_unrated_lab(bench => {
+    _ = bench.add_auditor()
     start(["SQL_POOL={connections}"])
     seen = bench.rule_on(plug_in(bench.agent, "front"), "approve")
 
@@ -547,7 +556,8 @@ test "no report or approval that races with a block leaves its device admitted" 
   set_time_limit(5m)
   has_sightings = each(true, false)
   with_unrated_lab(bench => {
-    _ = bench.allow("untrusted", "storage")
+    other_agent = bench.add_other_agent()
+    bench.allow("untrusted", "storage")
     if has_sightings {
       for class in ["camera", "storage"] { _ = plug_in(bench.agent, "front", class) }
     }
@@ -556,17 +566,17 @@ test "no report or approval that races with a block leaves its device admitted" 
       tasks.map_index(4, i => match i {
         0 => {
           status = bench.olga.post("/blocks", block_json("S1")).status()
-          expect ids_in(bench.audrey.get("/sightings?status=admitted")).is_empty()
+          expect ids_in(bench.olga.get("/sightings?status=admitted")).is_empty()
           status
         }
         1 => plug_in(bench.agent, "front").status()
-        2 => plug_in(bench.other_agent, "front").status()
+        2 => plug_in(other_agent, "front").status()
         else => if has_sightings { bench.root.post("/queue/1/approve", "").status() } else { 200 }
       })
     })
 
     expect statuses == [201, 200, 200, 200] or statuses == [201, 200, 200, 409]
-    listed = bench.audrey.get("/sightings")
+    listed = bench.olga.get("/sightings")
     expect ids_in(listed).size == if has_sightings { 3 } else { 2 }
     for i in 0..ids_in(listed).size { expect listed.int_at("items.{i}.block_id") == 1 }
   })
@@ -575,7 +585,8 @@ test "no report or approval that races with a block leaves its device admitted" 
 test "a lift that races with a removal, a withdrawal and a report admits only what's in force" {
   set_time_limit(5m)
   with_unrated_lab(bench => {
-    _ = bench.allow("untrusted", "storage")
+    other_agent = bench.add_other_agent()
+    bench.allow("untrusted", "storage")
     approved = bench.rule_on(plug_in(bench.agent, "front", "camera"), "approve")
     _ = plug_in(bench.agent, "front")
     id = bench.block(block_json(none), revoked: 2)
@@ -584,14 +595,14 @@ test "a lift that races with a removal, a withdrawal and a report admits only wh
         0 => lift_block(bench.root, id).status()
         1 => bench.root.delete("/allowlists/untrusted/storage").status()
         2 => bench.olga.post("/rulings/{approved.int_at("ruling_id")}/withdraw", "").status()
-        else => plug_in(bench.other_agent, "front").status()
+        else => plug_in(other_agent, "front").status()
       })
     })
 
     // The database would refuse an admission by a rule that had gone, and the lift would get 500.
     expect statuses == [200, 204, 200, 200]
     expect polled(bench.agent, approved.int_at("id")).text_at("status") == "waiting"
-    expect ids_in(bench.audrey.get("/sightings?status=denied")).is_empty()
+    expect ids_in(bench.olga.get("/sightings?status=denied")).is_empty()
   })
 }
 
@@ -620,20 +631,21 @@ test "whatever fails, a block or its lifting is saved whole with its decisions, 
   set_time_limit(5m)
   is_lift = each(true, false)
   with_unrated_lab(bench => {
-    _ = bench.allow("untrusted", "storage")
-    for agent in [bench.agent, bench.other_agent] { _ = plug_in(agent, "front") }
+    other_agent = bench.add_other_agent()
+    bench.allow("untrusted", "storage")
+    for agent in [bench.agent, other_agent] { _ = plug_in(agent, "front") }
     if is_lift { _ = bench.block(block_json(none), revoked: 2) }
     before = saved_rows()
     reply = simulate(() => {
       if is_lift { lift_block(bench.root, 1) } else { bench.olga.post("/blocks", block_json(none)) }
     })
 
-    is_in_force = not ids_in(bench.audrey.get("/blocks")).is_empty()
+    is_in_force = not ids_in(bench.olga.get("/blocks")).is_empty()
     is_saved = is_in_force != is_lift
     if reply.end is :status(200 | 201) { expect is_saved }
     if not is_saved { expect saved_rows() == before }
 
     status = if is_in_force { "denied" } else { "admitted" }
-    expect ids_in(bench.audrey.get("/sightings?status={status}")) == [1, 2]
+    expect ids_in(bench.olga.get("/sightings?status={status}")) == [1, 2]
   })
 }

@@ -13,8 +13,8 @@ with scenarios
 // 3, a camera on the trusted port. Rule 2 allowed cameras there, and has been removed.
 fn with_history(scene: fn()) {
   with_lab(bench => {
-    _ = bench.allow("trusted", "storage")
-    _ = bench.allow("trusted", "camera")
+    bench.allow("trusted", "storage")
+    bench.allow("trusted", "camera")
     _ = bench.root.delete("/allowlists/trusted/camera")
     _ = plug_in(bench.agent, "front")
     _ = plug_in(bench.agent, "back")

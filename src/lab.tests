@@ -81,31 +81,17 @@ pub fn ids_in(page: Reply) -> List<Int> {
   List.filled_by(page.int_at("items.size"), i => page.int_at("items.{i}.id"))
 }
 
-// Three people, and the workstations "bench" and "other", each with an agent that has one key.
-pub data Lab {
-  root: TestClient,    // An admin
-  olga: TestClient,    // An operator
-  audrey: TestClient,  // An auditor
-  workstation_id: Int,
-  agent: TestClient,
-  other_id: Int,
-  other_agent: TestClient,
-}
+// An admin, an operator, and the workstation "bench", whose agent has one key. A simulation tries
+// fewer faults the longer its set-up is, so a test that needs anyone else adds them.
+pub data Lab { root: TestClient, olga: TestClient, workstation_id: Int, agent: TestClient }
 
 // The allowlists start empty, and no port is rated.
 pub fn with_unrated_lab(scene: fn(Lab)) {
   with_server(() => {
     root = signed_in("root")
-    (workstation_id, other_id) = (new_workstation(root, "bench"), new_workstation(root, "other"))
-    scene(Lab {
-      root,
-      olga: add_person(root, "olga", "operator").1,
-      audrey: add_person(root, "audrey", "auditor").1,
-      workstation_id,
-      agent: new_agent(root, workstation_id),
-      other_id,
-      other_agent: new_agent(root, other_id),
-    })
+    (_, olga) = add_person(root, "olga", "operator")
+    workstation_id = new_workstation(root, "bench")
+    scene(Lab { root, olga, workstation_id, agent: new_agent(root, workstation_id) })
   })
 }
 
@@ -117,21 +103,28 @@ pub fn with_lab(scene: fn(Lab)) {
   })
 }
 
+pub fn Lab.add_auditor(self) -> TestClient { add_person(@root, "audrey", "auditor").1 }
+
+// Adds the workstation "other", whose id is 2, and returns its agent.
+pub fn Lab.add_other_agent(self) -> TestClient { new_agent(@root, new_workstation(@root, "other")) }
+
 pub fn Lab.rate_port(self, port: Str, trust: Str) {
   body = json.object().put("trust", trust).finish()
   expect @root.put("/workstations/{@workstation_id}/ports/{port}", body).status() == 204
 }
 
-// Returns the rule's id.
-pub fn Lab.allow(self, trust: Str, class: Str) -> Int {
+pub fn Lab.allow(self, trust: Str, class: Str) {
   expect @root.put("/allowlists/{trust}/{class}", "").status() == 204
+}
+
+pub fn Lab.newest_rule_id(self, trust: Str) -> Int {
   listed = @root.get("/allowlists/{trust}")
   listed.int_at("items.{listed.int_at("items.size") - 1}.id")
 }
 
 // `filter` is a query, such as "serial=S1".
 pub fn Lab.decision_count(self, filter: Str = "") -> Int {
-  @audrey.get("/decisions?{filter}").int_at("items.size")
+  @olga.get("/decisions?{filter}").int_at("items.size")
 }
 
 // The filter for the decisions about the sighting that a reply showed.

@@ -66,10 +66,12 @@ type Value = Text where not it.is_empty()
 test "no list ignores a filter that has a value, or an empty serial" (odd: Value) {
   set_time_limit(5m)
   with_lab(bench => {
+    other_agent = bench.add_other_agent()
+
     // No value of any filter lets all of these through.
     _ = plug_in(bench.agent, "back")
-    _ = send_report(bench.other_agent, "back", device_json(vendor: 1, model: 1, serial: ""))
-    _ = bench.olga.post("/queue/{plug_in(bench.other_agent, "side").int_at("id")}/deny", "")
+    _ = send_report(other_agent, "back", device_json(vendor: 1, model: 1, serial: ""))
+    _ = bench.olga.post("/queue/{plug_in(other_agent, "side").int_at("id")}/deny", "")
     _ = bench.root.post("/queue/{plug_in(bench.agent, "side").int_at("id")}/deny", "")
 
     for listing in Listing.all {

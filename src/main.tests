@@ -17,7 +17,7 @@ with scenarios
 
 test "reports that race with a removal are answered, and none is admitted after it" {
   with_lab(bench => {
-    _ = bench.allow("trusted", "storage")
+    bench.allow("trusted", "storage")
     statuses = simulate(only: [], () => {
       tasks.map_index(3, i => {
         if i > 0 {
@@ -40,7 +40,7 @@ test "reports that race with a removal are answered, and none is admitted after 
 test "a report that races with a withdrawal or a loss of trust leaves no admission behind" {
   is_approved = each(true, false)
   with_lab(bench => {
-    if not is_approved { _ = bench.allow("trusted", "storage") }
+    if not is_approved { bench.allow("trusted", "storage") }
     id = plug_in(bench.agent, "front").int_at("id")
     if is_approved { _ = bench.olga.post("/queue/{id}/approve", "") }
     expect polled(bench.agent, id).text_at("status") == "admitted"
@@ -65,7 +65,7 @@ test "a report that races with a withdrawal or a loss of trust leaves no admissi
 test "whatever fails, an agent isn't told of an admission whose rule has gone" {
   set_time_limit(5m)
   with_lab(bench => {
-    _ = bench.allow("trusted", "storage")
+    bench.allow("trusted", "storage")
     id = plug_in(bench.agent, "front").int_at("id")
     _ = bench.root.delete("/allowlists/trusted/storage")
     reply = simulate(() => plug_in(bench.agent, "front"))
@@ -126,7 +126,7 @@ test "retries that race with a removal or a block end the admission once" {
   set_time_limit(5m)
   is_block = each(true, false)
   with_lab(bench => {
-    _ = bench.allow("trusted", "storage")
+    bench.allow("trusted", "storage")
     _ = plug_in(bench.agent, "front", report_id: "r1")
     simulate(only: [], () => {
       _ = tasks.map_index(3, i => if i > 0 {

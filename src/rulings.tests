@@ -10,7 +10,8 @@ with scenarios
 
 test "an approval admits the device on its port, and nowhere else" {
   with_lab(bench => {
-    _ = bench.root.put("/workstations/{bench.other_id}/ports/front", `{"trust":"trusted"}`)
+    other_agent = bench.add_other_agent()
+    _ = bench.root.put("/workstations/2/ports/front", `{"trust":"trusted"}`)
     bench.rate_port("side", "trusted")
     id = plug_in(bench.agent, "front").int_at("id")
     expect bench.olga.get("/queue").int_at("items.0.id") == id
@@ -22,7 +23,7 @@ test "an approval admits the device on its port, and nowhere else" {
     for elsewhere in [
       plug_in(bench.agent, "side"),
       plug_in(bench.agent, "back"),
-      plug_in(bench.other_agent, "front"),
+      plug_in(other_agent, "front"),
       plug_in(bench.agent, "front", serial: "S2"),
       plug_in(bench.agent, "front", class: "keyboard"),
     ] {
@@ -30,7 +31,7 @@ test "an approval admits the device on its port, and nowhere else" {
     }
 
     expect bench.olga.get("/queue").int_at("items.size") == 5
-    expect bench.olga.get("/queue?workstation_id={bench.other_id}").int_at("items.size") == 1
+    expect bench.olga.get("/queue?workstation_id=2").int_at("items.size") == 1
 
     bench.rate_port("front", "untrusted")
     expect plug_in(bench.agent, "front").int_at("ruling_id") == ruling_id
@@ -73,7 +74,8 @@ test "a denial outranks an allowlist until it's withdrawn" {
     ruling_id = bench.olga.post("/queue/{id}/deny", "").int_at("ruling_id")
     expect bench.olga.post("/queue/{id}/approve", "").status() == 409
 
-    rule_id = bench.allow("trusted", "storage")
+    bench.allow("trusted", "storage")
+    rule_id = bench.newest_rule_id("trusted")
     expect plug_in(bench.agent, "front").text_at("status") == "denied"
     expect bench.olga.post("/rulings/{ruling_id}/withdraw", "").int_at("rule_id") == rule_id
     expect polled(bench.agent, id).text_at("status") == "admitted"
@@ -95,15 +97,16 @@ test "a withdrawn approval ends at once, and a late retry doesn't end the next o
 
 test "neither an auditor nor an agent can rule" {
   with_lab(bench => {
+    audrey = bench.add_auditor()
     id = plug_in(bench.agent, "front").int_at("id")
     for path in ["/queue/{id}/approve", "/queue/{id}/deny", "/rulings/1/withdraw"] {
-      expect bench.audrey.post(path, "").status() == 403
+      expect audrey.post(path, "").status() == 403
       expect bench.agent.post(path, "").status() == 401
     }
 
     expect bench.olga.post("/queue/99/approve", "").status() == 404
     expect bench.olga.post("/rulings/99/withdraw", "").status() == 404
-    expect bench.audrey.get("/queue").int_at("items.0.id") == id
+    expect audrey.get("/queue").int_at("items.0.id") == id
   })
 }
 
@@ -275,7 +278,8 @@ test "a device that has no serial can be denied, but never approved" {
     expect polled(bench.agent, drive_id).text_at("status") == "admitted"
     expect_conflict(bench.olga.post("/queue/{id}/approve", ""), "not_waiting")
 
-    rule_id = bench.allow("untrusted", "storage")
+    bench.allow("untrusted", "storage")
+    rule_id = bench.newest_rule_id("untrusted")
     expect plug_in(bench.agent, "back", serial: "").text_at("status") == "denied"
     withdrawn = bench.olga.post("/rulings/{denied.int_at("ruling_id")}/withdraw", "")
     expect withdrawn.text_at("status") == "admitted" and withdrawn.int_at("rule_id") == rule_id
@@ -284,7 +288,8 @@ test "a device that has no serial can be denied, but never approved" {
 
 test "a disabled operator's rulings can be found and withdrawn, even beneath a block" {
   with_unrated_lab(bench => {
-    Lab { root, olga, audrey, agent, .. } = bench
+    Lab { root, olga, agent, .. } = bench
+    audrey = bench.add_auditor()
     olga_id = root.get("/accounts").text_at("1.id")
     (_, pat) = add_person(root, "pat", "operator")
     for n in 1..=4 { _ = plug_in(agent, "front", serial: "S{n}") }

@@ -5,14 +5,16 @@ with scenarios
 
 test "the lab's sightings are listed in the order first seen, and filters combine" {
   with_lab(bench => {
-    _ = bench.allow("trusted", "storage")
+    audrey = bench.add_auditor()
+    other_agent = bench.add_other_agent()
+    bench.allow("trusted", "storage")
     _ = plug_in(bench.agent, "front")
-    _ = plug_in(bench.other_agent, "front")
+    _ = plug_in(other_agent, "front")
     for device in [device_json(vendor: 9), device_json(model: 7), device_json(serial: "")] {
       _ = send_report(bench.agent, "front", device)
     }
 
-    id = plug_in(bench.other_agent, "back", serial: "s1").int_at("id")
+    id = plug_in(other_agent, "back", serial: "s1").int_at("id")
     _ = bench.olga.post("/queue/{id}/deny", "")
     _ = plug_in(bench.agent, "front")
 
@@ -30,12 +32,12 @@ test "the lab's sightings are listed in the order first seen, and filters combin
       ("vendor=7&model=9&serial=S1&status=waiting&workstation_id=2", [2]),
       ("vendor=9&model=7", []),
     ]
-    for (query, ids) in searches { expect ids_in(bench.audrey.get("/sightings?{query}")) == ids }
+    for (query, ids) in searches { expect ids_in(audrey.get("/sightings?{query}")) == ids }
 
-    next = bench.audrey.get("/sightings?serial=S1&limit=3").text_at("next")
-    expect ids_in(bench.audrey.get("/sightings?serial=S1&after={next}")) == [4]
+    next = audrey.get("/sightings?serial=S1&limit=3").text_at("next")
+    expect ids_in(audrey.get("/sightings?serial=S1&after={next}")) == [4]
     for bad in ["vendor=x", "status=blocked", "serial=%00"] {
-      expect bench.audrey.get("/sightings?{bad}").status() == 400
+      expect audrey.get("/sightings?{bad}").status() == 400
     }
 
     expect bench.agent.get("/sightings").status() == 401
